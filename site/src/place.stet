@@ -60,7 +60,7 @@ pub fn Place.carry_on(self, score: Score) -> Place {
     :in_loop(band, beat) =>
       :in_loop(band, if beat + 1 < score.loop_of(band).phrase.beats { beat + 1 } else { 0 })
     :in_link(link, beat) => if beat + 1 < link.phrase.beats {
-      :in_link(link, beat + 1)
+      :in_link(copy link, beat + 1)
     } else {
       :in_loop(link.to, 0)
     }

@@ -1,0 +1,36 @@
+.conductor {
+  display: grid;
+  gap: 10px;
+  min-width: 0;
+  padding: 14px 16px;
+  border: 1px solid var(--line);
+  border-radius: 14px;
+  background: var(--panel);
+}
+
+header { display: flex; align-items: center; gap: 16px; }
+hgroup { flex: 1; min-width: 0; }
+h2 { margin: 0; color: var(--band); font-size: 1.3rem; overflow-wrap: anywhere; }
+hgroup p { margin: 0; color: var(--muted-foreground); overflow-wrap: anywhere; }
+.mood-linking h2 { color: var(--foreground); }
+.mood-stuck h2 { color: var(--alarm); }
+
+.counter {
+  display: grid;
+  min-width: 64px;
+  margin: 0;
+  padding-right: 16px;
+  border-right: 1px solid var(--line);
+  text-align: center;
+}
+
+.counter small { color: var(--muted-foreground); font-size: 0.7rem; letter-spacing: 0.1em; text-transform: uppercase; }
+.counter strong { font-size: 1.7rem; font-variant-numeric: tabular-nums; line-height: 1.1; }
+
+@media (max-width: 760px) {
+  .conductor { align-content: space-between; padding: 12px; }
+  header { flex-direction: column; align-items: stretch; gap: 6px; }
+  h2 { font-size: 1.1rem; }
+  hgroup p { font-size: 0.85rem; }
+  .counter { display: flex; align-items: baseline; gap: 8px; padding: 0; border: 0; }
+}

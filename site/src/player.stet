@@ -1,0 +1,58 @@
+// The elevator and the music, as they are right now.
+import ./elevator { Altitude, Pace }
+import ./ride { Ride }
+import ./score { Band }
+import ./studio
+
+const tick_length = Duration.from_ms(ride.tick_ms)
+const start_altitude = 40
+
+// After a longer stall than this, the music carries on late and doesn't rush to catch up.
+const longest_catch_up = 200ms
+
+pub type Transport = unstarted | playing | paused
+
+pub var transport = Transport.unstarted
+pub var car = elevator.parked_at(start_altitude)
+pub var music = Ride(:ground)
+
+pub live is_playing = @transport == :playing
+pub live target = elevator.band_at(@car.altitude)
+pub live place = @music.place
+
+pub fn play() { @transport = :playing }
+
+pub fn pause() { @transport = :paused }
+
+pub fn play_or_pause() {
+  if @is_playing { pause() } else { play() }
+}
+
+// The first touch of the elevator starts the music, but a pause is respected.
+pub fn drive_to(goal: Altitude, pace: Pace) {
+  if @transport == :unstarted { play() }
+  @car.goal = goal
+  @car.pace = pace
+}
+
+pub fn call_to(band: Band) { drive_to(elevator.middle_of(band), :cruise) }
+
+pub fn brake() { @car.goal = @car.altitude }
+
+// This uses timers and not frames, so that the music goes on in a hidden tab.
+task keep_time {
+  run while @is_playing or @car.is_moving()
+
+  var due = Clock.monotonic()
+  loop {
+    due = due + tick_length
+    await sleep(max(due - Clock.monotonic(), 0ms))
+    if Clock.monotonic() - due > longest_catch_up { due = Clock.monotonic() }
+    tick()
+  }
+}
+
+fn tick() {
+  @car.tick()
+  if @is_playing { _ = @music.tick(studio.score, @target) }
+}

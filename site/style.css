@@ -36,6 +36,8 @@ body { background: var(--ink); }
 .shaft-area { position: sticky; top: 0; display: grid; grid-area: 1 / 1 / 4; height: 100dvh; }
 .masthead { display: flex; flex-wrap: wrap; align-items: center; gap: 8px 12px; padding-top: 14px; }
 .masthead h1 { margin: 0 auto 0 0; font-size: 1.35rem; font-weight: 600; }
+.knob { display: flex; align-items: center; gap: 8px; color: var(--muted-foreground); font-weight: 400; }
+.knob input { width: 84px; }
 .play { min-width: 92px; }
 
 @media (max-width: 760px) {

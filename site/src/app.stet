@@ -1,8 +1,12 @@
 import icons { Icon }
+import storage
 import ./conductor { Conductor }
 import ./elevator
 import ./player
 import ./shaft { Shaft }
+import ./speaker { BrowserSpeaker, Speaker }
+
+with Speaker = BrowserSpeaker {}
 
 fn press(event: KeyEvent) {
   if event.in_text_field or event.ctrl or event.meta or event.alt { return }
@@ -17,6 +21,7 @@ view Page() {
   <main class="studio dark" on.keydown={press(event)} on.keyup={shaft.release_key(event.code)}>
     <header class="masthead">
       <h1>"Music for a Space Elevator"</h1>
+      <Volume/>
       <button class="primary play" on.click={player.play_or_pause()}>
         if player.is_playing {
           <Icon name={icons.pause}/> "Pause"
@@ -28,4 +33,27 @@ view Page() {
     <div class="shaft-area"><Shaft/></div>
     <Conductor/>
   </main>
+}
+
+view Volume() {
+  live saved = storage.slot("volume", 80)
+  live percent = @saved.value.clamp(0, 100)
+
+  task turn_the_knob {
+    restart on @percent
+
+    Speaker.set_volume((F64(@percent) / 100.0).pow(2.0))
+  }
+
+  <label class="knob">
+    <Icon name={if @percent == 0 { icons.volume_x } else { icons.volume_2 }}/>
+    <input
+      type="range"
+      aria-label="Volume"
+      min="0"
+      max="100"
+      value={@percent}
+      on.input={@saved.set(value)}
+    />
+  </label>
 }

@@ -1,5 +1,7 @@
 import test_tabs { css, open_tab, wait }
-import ./driving { beat_count, detail, headline, wait_for_beat }
+import ./driving { FakeSpeaker, beat_count, detail, headline, wait_for_beat }
+import ./starter { starter_score }
+import ./tones { tones_of_beat }
 
 with test_tabs
 
@@ -72,4 +74,32 @@ test "the car follows a drag, and not the pointer after that" {
   tab.point_at("Elevator", 100, 400)
   wait(2s)
   expect tab.texts(css(".height")) == ["35,786 km"]
+}
+
+test "the speaker gets every beat of the route, evenly spaced" with Speaker = FakeSpeaker {} {
+  tab = open_tab("/")
+  tab.press_in("Elevator", "end")
+  wait_for_beat(tab, 20)
+  score = starter_score
+  sections = [
+    score.ground.phrase,
+    score.links[0].phrase,
+    score.storm.phrase,
+    score.links[3].phrase,
+    score.orbit.phrase,
+  ]
+  expect Speaker.beats.size == 20
+  for i, (tones, time) in Speaker.beats {
+    expect tones == tones_of_beat(sections[i / 4], i % 4, 112)
+    expect (time - F64(i) * 60.0 / 112.0).abs() < 0.000001
+  }
+}
+
+test "the volume reaches the speaker, and is remembered" with Speaker = FakeSpeaker {} {
+  tab = open_tab("/")
+  tab.type("Volume", "50")
+  expect Speaker.level == 0.25
+  Speaker.level = 1.0
+  tab.reload()
+  expect Speaker.level == 0.25 and tab.value("Volume") == "50"
 }

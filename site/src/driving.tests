@@ -1,5 +1,7 @@
 // Helpers for the page tests.
 import test_tabs { BrowserTab, css, wait }
+import ./speaker { Speaker }
+import ./tones { Tone }
 
 pub fn headline(tab: BrowserTab) -> Text { tab.texts(css(".conductor h2")).join("") }
 
@@ -12,4 +14,16 @@ pub fn beat_count(tab: BrowserTab) -> Int {
 pub fn wait_for_beat(tab: BrowserTab, count: Int) {
   while beat_count(tab) < count { wait(100ms) }
   expect beat_count(tab) == count
+}
+
+pub data FakeSpeaker {
+  beats: List<(List<Tone>, F64)> = [],
+  notes: List<Tone> = [],
+  level: F64 = 1.0,
+}
+
+pub FakeSpeaker is Speaker {
+  fn play_beat(edit self, tones: List<Tone>, time: F64) { @beats.push((tones, time)) }
+  fn play_now(edit self, tones: List<Tone>) { @notes.extend(tones) }
+  fn set_volume(edit self, level: F64) { @level = level }
 }

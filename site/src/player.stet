@@ -2,7 +2,9 @@
 import ./elevator { Altitude, Pace }
 import ./ride { Ride }
 import ./score { Band }
+import ./speaker { Speaker }
 import ./studio
+import ./tones
 
 const tick_length = Duration.from_ms(ride.tick_ms)
 const start_altitude = 40
@@ -20,7 +22,13 @@ pub live is_playing = @transport == :playing
 pub live target = elevator.band_at(@car.altitude)
 pub live place = @music.place
 
-pub fn play() { @transport = :playing }
+// This is the speaker's clock, which counts every tick that has been played.
+var ticks = 0
+
+pub fn play() {
+  if @transport == :unstarted { sound_beat() }
+  @transport = :playing
+}
 
 pub fn pause() { @transport = :paused }
 
@@ -54,5 +62,14 @@ task keep_time {
 
 fn tick() {
   @car.tick()
-  if @is_playing { _ = @music.tick(studio.score, @target) }
+  if not @is_playing { return }
+  @ticks += 1
+  if @music.tick(studio.score, @target) { sound_beat() }
+}
+
+// A beat seldom falls right on a tick, so it's dated back to when it really began.
+fn sound_beat() {
+  tempo = studio.score.tempo
+  began = ride.ticks_in_seconds(@ticks) - @music.fraction() * ride.beat_seconds(tempo)
+  Speaker.play_beat(tones.tones_of_beat(@place.phrase(studio.score), @place.beat(), tempo), began)
 }

@@ -3,7 +3,7 @@ import ./driving { FakeSpeaker, beat_count, detail, headline, wait_for_beat }
 import ./starter { starter_score }
 import ./tones { tones_of_beat }
 
-with test_tabs
+with test_tabs, Speaker = FakeSpeaker {}
 
 test "nothing plays until it's asked to" {
   tab = open_tab("/")
@@ -76,7 +76,7 @@ test "the car follows a drag, and not the pointer after that" {
   expect tab.texts(css(".height")) == ["35,786 km"]
 }
 
-test "the speaker gets every beat of the route, evenly spaced" with Speaker = FakeSpeaker {} {
+test "the speaker gets every beat of the route, evenly spaced" {
   tab = open_tab("/")
   tab.press_in("Elevator", "end")
   wait_for_beat(tab, 20)
@@ -95,11 +95,25 @@ test "the speaker gets every beat of the route, evenly spaced" with Speaker = Fa
   }
 }
 
-test "the volume reaches the speaker, and is remembered" with Speaker = FakeSpeaker {} {
+test "the volume reaches the speaker, and is remembered" {
   tab = open_tab("/")
   tab.type("Volume", "50")
   expect Speaker.level == 0.25
   Speaker.level = 1.0
   tab.reload()
   expect Speaker.level == 0.25 and tab.value("Volume") == "50"
+}
+
+test "a quick reversal cancels the change, and the log says so" {
+  tab = open_tab("/")
+  tab.press_in("Elevator", "end")
+  wait_for_beat(tab, 3)
+  tab.press_in("Elevator", "home")
+  wait_for_beat(tab, 20)
+  expect headline(tab) == "Ground is playing"
+  expect tab.texts(css(".log p")) == [
+    "Beat 1 The elevator entered Orbit",
+    "Beat 3 The elevator entered Storm",
+    "Beat 3 Canceled the change to Storm",
+  ]
 }

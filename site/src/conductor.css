@@ -27,10 +27,24 @@ hgroup p { margin: 0; color: var(--muted-foreground); overflow-wrap: anywhere; }
 .counter small { color: var(--muted-foreground); font-size: 0.7rem; letter-spacing: 0.1em; text-transform: uppercase; }
 .counter strong { font-size: 1.7rem; font-variant-numeric: tabular-nums; line-height: 1.1; }
 
+.log { display: grid; align-content: center; width: 290px; height: 54px; font-size: 0.8rem; line-height: 18px; }
+.log p { margin: 0; overflow: hidden; text-overflow: ellipsis; white-space: nowrap; }
+.log p:not(:last-child) { opacity: 0.65; }
+.log span { display: inline-block; min-width: 58px; color: var(--muted-foreground); font-variant-numeric: tabular-nums; }
+.notable { color: var(--alarm); }
+
+@media (max-width: 1100px) {
+  header { flex-wrap: wrap; row-gap: 4px; }
+  .log { width: 100%; height: 18px; }
+  .log p:not(:last-child) { display: none; }
+}
+
 @media (max-width: 760px) {
   .conductor { align-content: space-between; padding: 12px; }
   header { flex-direction: column; align-items: stretch; gap: 6px; }
   h2 { font-size: 1.1rem; }
   hgroup p { font-size: 0.85rem; }
+  .log { height: 36px; }
+  .log p { white-space: normal; }
   .counter { display: flex; align-items: baseline; gap: 8px; padding: 0; border: 0; }
 }

@@ -13,7 +13,7 @@ pub view Conductor() {
     <header>
       <p class="counter">
         <small>"Beat"</small>
-        <strong id="beat-count">{player.music.count}</strong>
+        <strong id="beat-count">{player.journey.music.count}</strong>
       </p>
       <hgroup>
         if player.transport == :unstarted {
@@ -28,6 +28,14 @@ pub view Conductor() {
           <p>{@now.detail}</p>
         }
       </hgroup>
+      <div class="log" role="log" aria-label="Decisions">
+        for entry in player.log key (entry.tick, entry.event.words()) {
+          <p class.notable={entry.event is :canceled(_) | :too_late(_) | :no_route(_)}>
+            <span>"Beat {entry.count}"</span>
+            " {entry.event.words()}"
+          </p>
+        }
+      </div>
     </header>
   </section>
 }

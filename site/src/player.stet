@@ -1,6 +1,8 @@
 // The elevator and the music, as they are right now.
 import ./elevator { Altitude, Pace }
-import ./ride { Ride }
+import ./events { Entry }
+import ./journey { Frame, Journey }
+import ./ride
 import ./score { Band }
 import ./speaker { Speaker }
 import ./studio
@@ -8,6 +10,8 @@ import ./tones
 
 const tick_length = Duration.from_ms(ride.tick_ms)
 const start_altitude = 40
+pub const frames_kept = 200
+const entries_kept = 3
 
 // After a longer stall than this, the music carries on late and doesn't rush to catch up.
 const longest_catch_up = 200ms
@@ -16,11 +20,15 @@ pub type Transport = unstarted | playing | paused
 
 pub var transport = Transport.unstarted
 pub var car = elevator.parked_at(start_altitude)
-pub var music = Ride(:ground)
+pub var journey = Journey(studio.score, start_altitude)
+
+// Only the latest frames and entries are kept, since a journey can go on for hours.
+pub var recent_frames: List<Frame> = [@journey.frame]
+pub var log = List<Entry>()
 
 pub live is_playing = @transport == :playing
 pub live target = elevator.band_at(@car.altitude)
-pub live place = @music.place
+pub live place = @journey.music.place
 
 // This is the speaker's clock, which counts every tick that has been played.
 var ticks = 0
@@ -64,12 +72,24 @@ fn tick() {
   @car.tick()
   if not @is_playing { return }
   @ticks += 1
-  if @music.tick(studio.score, @target) { sound_beat() }
+  before = @journey.frame
+  @journey.advance(studio.score, @car.altitude)
+  if @journey.frame.onset != :nothing { sound_beat() }
+  @recent_frames.push(@journey.frame)
+  keep_last(edit @recent_frames, frames_kept)
+  for entry in events.entries_between(before, @journey.frame) {
+    @log.push(entry)
+    keep_last(edit @log, entries_kept)
+  }
+}
+
+fn keep_last<T>(edit items: List<T>, count: Size) {
+  items.remove_range(0, max(items.size - count, 0))
 }
 
 // A beat seldom falls right on a tick, so it's dated back to when it really began.
 fn sound_beat() {
   tempo = studio.score.tempo
-  began = ride.ticks_in_seconds(@ticks) - @music.fraction() * ride.beat_seconds(tempo)
+  began = ride.ticks_in_seconds(@ticks) - @journey.music.fraction() * ride.beat_seconds(tempo)
   Speaker.play_beat(tones.tones_of_beat(@place.phrase(studio.score), @place.beat(), tempo), began)
 }

@@ -1,5 +1,5 @@
 import test_tabs { css, open_tab, wait }
-import ./driving { FakeSpeaker, beat_count, detail, headline, wait_for_beat }
+import ./driving { FakeSpeaker, beat_count, detail, figure, headline, wait_for_beat }
 import ./starter { starter_score }
 import ./tones { tones_of_beat }
 
@@ -116,4 +116,23 @@ test "a quick reversal cancels the change, and the log says so" {
     "Beat 3 The elevator entered Storm",
     "Beat 3 Canceled the change to Storm",
   ]
+}
+
+test "the timeline draws the plan, and drops it on a reversal" {
+  tab = open_tab("/")
+  tab.press_in("Elevator", "end")
+  wait_for_beat(tab, 2)
+  expect tab.texts(css(".timeline text")) == ["Lift-off", "Cloudbreak"]
+
+  // Beat 5 begins just before tick 43, of the 480 that the chart spans. By then the link has
+  // climbed from 150 to 151 of the cable's 900, and it ends halfway up.
+  expect figure(tab, ".linking.band-storm", "x1") == "9.0"
+  expect figure(tab, ".linking.band-storm", "y1") == "83.2"
+  expect figure(tab, ".linking.band-storm", "y2") == "50.0"
+  points = tab.attribute(css(".timeline polyline"), "points") else ""
+  expect points.starts_with("0,859 1,789 2,719 ")
+
+  tab.press_in("Elevator", "home")
+  wait_for_beat(tab, 4)
+  expect tab.texts(css(".timeline text")) == ["✕"] and tab.count(css(".linking")) == 0
 }

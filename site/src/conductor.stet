@@ -2,6 +2,7 @@
 import ./player
 import ./status
 import ./studio
+import ./timeline { Timeline }
 
 pub view Conductor() {
   live now = status.describe(studio.score, player.place, player.target)
@@ -37,5 +38,6 @@ pub view Conductor() {
         }
       </div>
     </header>
+    <Timeline/>
   </section>
 }

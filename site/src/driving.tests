@@ -11,6 +11,12 @@ pub fn beat_count(tab: BrowserTab) -> Int {
   tab.texts(css("#beat-count")).join("").to_int() else panic("the beat count is a number")
 }
 
+// An attribute of a drawing that's a percentage, to one decimal place.
+pub fn figure(tab: BrowserTab, selector: Str, attribute: Str) -> Text {
+  text = tab.attribute(css(selector), attribute) else panic("the drawing has that attribute")
+  (text.replace("%", "").to_float() else panic("it's a number")).to_fixed(1)
+}
+
 pub fn wait_for_beat(tab: BrowserTab, count: Int) {
   while beat_count(tab) < count { wait(100ms) }
   expect beat_count(tab) == count

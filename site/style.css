@@ -34,14 +34,11 @@ body { background: var(--ink); }
 }
 
 .shaft-area { position: sticky; top: 0; display: grid; grid-area: 1 / 1 / 4; height: 100dvh; }
-.masthead { display: flex; flex-wrap: wrap; align-items: center; gap: 8px 12px; padding-top: 14px; }
-.masthead h1 { margin: 0 auto 0 0; font-size: 1.35rem; font-weight: 600; }
-.knob { display: flex; align-items: center; gap: 8px; color: var(--muted-foreground); font-weight: 400; }
-.knob input { width: 84px; }
-.play { min-width: 92px; }
+
+.work { min-width: 0; padding-bottom: 16px; }
 
 @media (max-width: 760px) {
   .studio { grid-template: auto auto 1fr / 132px minmax(0, 1fr); gap: 10px; padding: 0 10px; }
-  .masthead { grid-column: 1 / 3; }
   .shaft-area { position: static; grid-area: 2 / 1; height: auto; min-height: 380px; }
+  .work { grid-column: 1 / 3; }
 }

@@ -1,8 +1,8 @@
-import icons { Icon }
-import storage
+import widgets/tooltips
 import ./conductor { Conductor }
+import ./editor { Editor }
 import ./elevator
-import ./player
+import ./masthead { Masthead }
 import ./shaft { Shaft }
 import ./speaker { BrowserSpeaker, Speaker }
 
@@ -19,41 +19,10 @@ fn press(event: KeyEvent) {
 
 view Page() {
   <main class="studio dark" on.keydown={press(event)} on.keyup={shaft.release_key(event.code)}>
-    <header class="masthead">
-      <h1>"Music for a Space Elevator"</h1>
-      <Volume/>
-      <button class="primary play" on.click={player.play_or_pause()}>
-        if player.is_playing {
-          <Icon name={icons.pause}/> "Pause"
-        } else {
-          <Icon name={icons.play}/> "Play"
-        }
-      </button>
-    </header>
+    <Masthead/>
     <div class="shaft-area"><Shaft/></div>
     <Conductor/>
+    <div class="work"><Editor/></div>
+    <tooltips.Tooltips/>
   </main>
-}
-
-view Volume() {
-  live saved = storage.slot("volume", 80)
-  live percent = @saved.value.clamp(0, 100)
-
-  task turn_the_knob {
-    restart on @percent
-
-    Speaker.set_volume((F64(@percent) / 100.0).pow(2.0))
-  }
-
-  <label class="knob">
-    <Icon name={if @percent == 0 { icons.volume_x } else { icons.volume_2 }}/>
-    <input
-      type="range"
-      aria-label="Volume"
-      min="0"
-      max="100"
-      value={@percent}
-      on.input={@saved.set(value)}
-    />
-  </label>
 }

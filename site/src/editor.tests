@@ -1,0 +1,104 @@
+import test_tabs { BrowserTab, css, open_tab }
+import ./driving { FakeSpeaker, detail, headline, wait_for_beat }
+import ./speaker { Speaker }
+import ./tones { Tone }
+
+with test_tabs, Speaker = FakeSpeaker {}
+
+fn is_on(tab: BrowserTab, label: Str) -> Bool { tab.attribute(label, "aria-pressed") == "true" }
+
+fn note_count(tab: BrowserTab) -> Int { tab.count(css(".cell[aria-pressed=true]")) }
+
+test "a note is heard as it's written, and is saved" {
+  tab = open_tab("/")
+  tab.click("Orbit loop")
+  expect note_count(tab) == 14 and is_on(tab, "E5 on beat 2½")
+  tab.click("A4 on beat 3")
+  expect Speaker.notes == [Tone { delay: 0.0, timbre: :lead(:bell, 69) }]
+  tab.click("E5 on beat 2½")
+  tab.reload()
+  tab.click("Orbit loop")
+  expect note_count(tab) == 14 and is_on(tab, "A4 on beat 3") and not is_on(tab, "E5 on beat 2½")
+}
+
+test "a stroke is one step to undo, and ends when the mouse is let go off the grid" {
+  tab = open_tab("/")
+  before = note_count(tab)
+  tab.hover("B5 on beat 1")
+  tab.pointer_down()
+  tab.hover("B5 on beat 1½")
+  tab.hover("B5 on beat 2")
+  tab.hover(css("h1"))
+  tab.pointer_up()
+  tab.hover("B5 on beat 3")
+  expect note_count(tab) == before + 3
+  tab.click("B5 on beat 4")
+  tab.click("Undo")
+  expect note_count(tab) == before + 3
+  tab.click("Undo")
+  expect note_count(tab) == before and tab.is_disabled("Undo")
+  tab.click("Redo")
+  expect note_count(tab) == before + 3
+}
+
+test "notes can be written with the keys" {
+  tab = open_tab("/")
+  tab.focus("B5 on beat 1")
+  for key in ["left", "down", "right", "right", "enter"] { tab.press(key) }
+  expect is_on(tab, "A5 on beat 2") and tab.is_focused("A5 on beat 2")
+}
+
+test "a tap writes one note" {
+  tab = test_tabs.open_blank_tab()
+  tab.add_touch_screen()
+  tab.visit("/")
+  tab.tap("B5 on beat 1")
+  expect is_on(tab, "B5 on beat 1")
+}
+
+test "the chord and the voice change what's played" {
+  tab = open_tab("/")
+  tab.type("Chord in bar 1", "Dm")
+  tab.type("Voice", "Flute")
+  tab.click("Play")
+  timbres = Speaker.beats[0].0.map(tone => tone.timbre)
+  expect timbres.has(:lead(:flute, 64)) and timbres.has(:bass(50))
+}
+
+test "shortening a loop hides its end, and loses nothing" {
+  tab = open_tab("/")
+  tab.click("Orbit loop")
+  tab.type("Length", "5 beats")
+  expect note_count(tab) == 6 and tab.count(css(".exit-line")) == 0
+  tab.type("Length", "16 beats")
+  expect note_count(tab) == 14 and tab.count(css(".exit-line")) == 2
+}
+
+test "moving an exit changes a plan that's under way" {
+  tab = open_tab("/")
+  tab.press_in("Elevator", "end")
+  wait_for_beat(tab, 2)
+  tab.click("Exit after beat 4")
+  tab.click("Exit after beat 3")
+  expect detail(tab)
+    == "From the exit after beat 3, by Lift-off then Cloudbreak. Orbit arrives in 14 beats."
+}
+
+test "a loop with no exits is flagged, and keeps playing" {
+  tab = open_tab("/")
+  expect tab.count(css(".no-route")) == 0
+  for beat in [4, 8, 16] { tab.click("Exit after beat {beat}") }
+  expect tab.count(css(".band-storm .no-route")) == 1 and tab.count(css(".no-route")) == 2
+  tab.click("Go to Storm")
+  wait_for_beat(tab, 19)
+  expect headline(tab) == "No route to Storm"
+  expect tab.count(css(".overlay :nth-child(3).playhead")) == 1
+}
+
+test "another tab's edit shows, and can't be undone from this one" {
+  tab = open_tab("/")
+  tab.type("Tempo", "90")
+  other = open_tab("/")
+  other.type("Tempo", "140")
+  expect tab.texts(css("#tempo")) == ["140 bpm"] and tab.is_disabled("Undo")
+}

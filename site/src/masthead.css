@@ -1,0 +1,13 @@
+.masthead { display: flex; flex-wrap: wrap; align-items: center; gap: 8px 14px; padding-top: 14px; }
+h1 { margin: 0 auto 0 0; font-size: 1.35rem; font-weight: 600; }
+.knob { display: flex; align-items: center; gap: 8px; color: var(--muted-foreground); font-variant-numeric: tabular-nums; font-weight: 400; white-space: nowrap; }
+.knob input { width: 84px; }
+.tools { display: flex; }
+.play { min-width: 92px; }
+
+@media (max-width: 760px) {
+  .masthead { grid-column: 1 / 3; justify-content: space-between; gap: 6px; }
+  h1 { width: 100%; }
+  .knob { flex: 1 1 45%; }
+  .knob input { flex: 1; }
+}

@@ -16,6 +16,7 @@
 }
 
 body { background: var(--ink); }
+select, input:not([type]) { background-color: var(--panel); }
 
 /* Whatever belongs to a band takes its color from --band. */
 .band-ground { --band: var(--ground); }

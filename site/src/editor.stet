@@ -1,96 +1,80 @@
-// Edits one loop or link at a time.
+// Lists the loops and links, beside the one that's being edited.
+import icons { Icon }
 import ./edits { Part }
-import ./phrase { Phrase, Voice }
-import ./player
-import ./roll { Roll, change_phrase }
 import ./score { Band }
-import ./status
+import ./selection
+import ./sheets { LinkSheet, LoopSheet }
 import ./studio
-
-// Until a part is chosen, the editor shows whichever is playing.
-var chosen: Part? = none
-
-live playing_part = edits.part_at(player.place)
-
-// A link can vanish while it's on show, by an undo or from another tab.
-live part = {
-  wanted = @chosen else @playing_part
-  if edits.find_phrase(studio.score, wanted) is none {
-    Part.band_loop(player.place.band())
-  } else {
-    wanted
-  }
-}
-
-pub fn choose(wanted: Part) { @chosen = wanted }
+import ./waits
 
 pub view Editor() {
   <div class="editor">
     <nav aria-label="Loops and links">
-      for band in Band.all.reversed() {
-        <div class="group band-{band.name}">
-          <PartButton target={:band_loop(band)}><strong>"{band.label} loop"</strong></PartButton>
-        </div>
-      }
+      for band in Band.all.reversed() { <BandParts band={band}/> }
       <label class="follow">
         <input
           type="checkbox"
           role="switch"
-          checked={@chosen is none}
-          on.change={@chosen = if checked { none } else { @part }}
+          checked={selection.is_following}
+          on.change={if checked { selection.follow() } else { selection.stay() }}
         />
         "Follow the music"
       </label>
     </nav>
 
-    // Reaching for the editor stops it from following, or a part could change under the hand.
-    <div class="sheet" on.pointerdown={choose(@part)} on.focusin={choose(@part)}>
-      if @part is :band_loop(band) { <LoopSheet band={band}/> }
+    // Reaching for the sheet stops it from following, or the part could change under the hand.
+    <div on.pointerdown={selection.stay()} on.focusin={selection.stay()}>
+      match selection.part {
+        :band_loop(band) => <LoopSheet key={band} band={band}/>
+        :link(id) => if edits.find_link(studio.score, id) is some(link) {
+          <LinkSheet key={id} link={link}/>
+        }
+      }
     </div>
   </div>
 }
 
-view PartButton(target: Part, children: view()) {
-  <button class="plain part" aria-pressed={@part == target} on.click={choose(target)}>
+view BandParts(band: Band) {
+  fn add_link() {
+    link = edits.new_link(studio.score, band)
+    studio.change(score => score.links.push(link))
+    selection.choose(:link(link.id))
+  }
+
+  <div class="group band-{band.name}">
+    <PartButton part={:band_loop(band)} label="{band.label} loop">
+      <strong>"{band.label} loop"</strong>
+    </PartButton>
+    for i, link in studio.score.links.filter(link => link.from == band) key i {
+      is_idle = waits.exit_that_takes(studio.score, link) is none
+      <PartButton part={:link(link.id)} label="{link.name}, to {link.to.label}">
+        <span class="name" class.idle={is_idle}>{link.name}</span>
+        <small class="band-{link.to.name}">"→ {link.to.label}"</small>
+      </PartButton>
+    }
+    <button
+      class="plain part add"
+      aria-label="Add a link from {band.label}"
+      disabled={not edits.has_room_for_link(studio.score)}
+      on.click={add_link()}
+    >
+      if edits.has_room_for_link(studio.score) {
+        <Icon name={icons.plus}/> "Add a link"
+      } else {
+        "{score.max_links} links is the most"
+      }
+    </button>
+  </div>
+}
+
+view PartButton(part: Part, label: Str, children: view()) {
+  <button
+    class="plain part"
+    aria-label={label}
+    aria-pressed={selection.part == part}
+    on.click={selection.choose(part)}
+  >
     children()
-    if player.is_playing and @playing_part == target { <i class="sounding" aria-hidden="true"></i> }
+    if selection.sounding == part { <i class="sounding"></i> }
   </button>
-}
-
-live playhead: Int? = if player.is_playing and @playing_part == @part {
-  player.place.beat()
-} else {
-  none
-}
-
-view LoopSheet(band: Band) {
-  live written = studio.score.loop_of(band).phrase
-
-  <section class="band-{band.name}" aria-label="{band.label} loop">
-    <div class="settings">
-      <h2>"{band.label} loop"</h2>
-      <PhraseFields written={@written}/>
-    </div>
-    <Roll part={:band_loop(band)} written={@written} playhead={@playhead}/>
-    <p class="hint">
-      "Click or drag to write notes. The tinted cells fit the chord. Click a ring to mark an exit after that beat."
-    </p>
-  </section>
-}
-
-view PhraseFields(written: Phrase) {
-  <select
-    aria-label="Length"
-    value={written.beats}
-    on.change={change_phrase(@part, it => it.beats = value)}
-  >
-    for beats in 1..=phrase.max_beats { <option value={beats}>{status.beats(beats)}</option> }
-  </select>
-  <select
-    aria-label="Voice"
-    value={written.voice}
-    on.change={change_phrase(@part, it => it.voice = value)}
-  >
-    for voice in Voice.all { <option value={voice.name}>{voice.label}</option> }
-  </select>
 }

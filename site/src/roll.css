@@ -26,7 +26,7 @@
   line-height: 1;
 }
 
-.beat { position: relative; grid-column: span 2; padding: 0 0 0 4px; color: var(--muted-foreground); font-size: 0.75rem; line-height: 26px; text-align: left; }
+.beat { position: relative; grid-column: span 2; display: block; padding: 0 19px 0 0; color: var(--muted-foreground); font-size: 0.75rem; line-height: 26px; text-align: right; }
 
 .exit::after {
   content: "";
@@ -59,13 +59,13 @@ select { grid-column: span var(--span); width: auto; min-width: 0; height: 24px;
 }
 
 .bar-start { border-left-width: 3px; }
-.in-chord { background: color-mix(in srgb, var(--band) 11%, #1b2140); }
+.in-chord { background: color-mix(in srgb, var(--band) 7%, #1d2345); }
 .cell:hover { background: color-mix(in srgb, var(--band) 40%, var(--well)); }
 .cell[aria-pressed="true"] { background: var(--band); }
 .backing .cell[aria-pressed="true"] { background: color-mix(in srgb, var(--band) 55%, #596088); }
 .cell:focus-visible { outline: 2px solid white; outline-offset: -1px; }
 
-.overlay { position: absolute; inset: 18px 12px 8px var(--label-width); grid-template-columns: repeat(var(--beats), 1fr); pointer-events: none; }
+.overlay { position: absolute; inset: 30px 12px 8px var(--label-width); grid-template-columns: repeat(var(--beats), 1fr); pointer-events: none; }
 .playhead { border-radius: 4px; background: rgb(255 255 255 / 0.16); }
 .exit-line { border-right: 2px solid rgb(255 255 255 / 0.75); }
 

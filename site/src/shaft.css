@@ -22,7 +22,8 @@
 }
 
 .signs button { border: 1px solid var(--band); background: rgb(8 10 28 / 0.72); color: var(--band); }
-.signs button:hover, .signs button[aria-pressed="true"] { background: var(--band); color: var(--ink); }
+.signs button:hover { background: rgb(40 44 80); }
+.signs button[aria-pressed="true"] { background: var(--band); color: var(--ink); }
 .no-route { display: flex; align-items: center; gap: 4px; padding-inline: 8px; background: var(--alarm); color: var(--ink); }
 
 .cable { position: absolute; inset: var(--margin) 0; cursor: grab; outline: none; touch-action: none; }

@@ -1,0 +1,116 @@
+// The settings and the grid for one loop or link.
+import icons { Icon }
+import ./edits { Part }
+import ./phrase { Beat, Phrase, Voice }
+import ./roll { Roll, change_phrase }
+import ./score { Band, Link, Score }
+import ./selection
+import ./status
+import ./studio
+import ./waits
+
+pub view LoopSheet(band: Band) {
+  live written = studio.score.loop_of(band).phrase
+
+  <section class="band-{band.name}" aria-label="Loop editor">
+    <div class="settings">
+      <h2>"{band.label} loop"</h2>
+      <PhraseFields part={:band_loop(band)} written={@written}/>
+    </div>
+    <Roll part={:band_loop(band)} written={@written} playhead={selection.playhead}/>
+    <p class="hint">
+      "Click or drag to write notes. Tinted cells fit the chord. Click a ring to mark an exit after that beat."
+    </p>
+  </section>
+}
+
+pub view LinkSheet(link: Link) {
+  fn delete() {
+    (id, from) = (link.id, link.from)
+    selection.choose(:band_loop(from))
+    studio.change(score => score.links.retain(other => other.id != id))
+  }
+
+  <section class="band-{link.to.name}" aria-label="Link editor">
+    <div class="settings">
+      <input
+        aria-label="Name"
+        maxlength="24"
+        value={link.name}
+        on.change={if not value.is_blank() { change_link(link, it => it.name = value.trim()) }}
+      />
+      <RouteFields link={link}/>
+      <PhraseFields part={:link(link.id)} written={link.phrase}/>
+      <button
+        class="ghost icon"
+        aria-label="Delete this link"
+        data-tip="Delete this link"
+        on.click={delete()}
+      >
+        <Icon name={icons.trash_2}/>
+      </button>
+    </div>
+    <Roll part={:link(link.id)} written={link.phrase} playhead={selection.playhead}/>
+    if why_idle(studio.score, link) is some(reason) {
+      <p class="hint trouble" role="status">{reason}</p>
+    } else {
+      <p class="hint">
+        "This plays once on the way out of {link.from.label}, and lands on {link.to.label}'s first beat."
+      </p>
+    }
+  </section>
+}
+
+fn change_link(link: Link, make_change: fn(edit Link)) {
+  studio.change(score => if edit edits.find_link(edit score, link.id) is some(found) {
+    make_change(edit found)
+  })
+}
+
+fn why_idle(score: Score, link: Link) -> Text? {
+  if waits.exit_that_takes(score, link) is not none { return none }
+  if score.loop_of(link.from).exits.any(exit => score.can_leave(link, exit)) {
+    return "This link is never chosen, since another way to {link.to.label} is always as soon."
+  }
+
+  place = link.only_exit.map(exit => " after beat {exit + 1}") else "s"
+  "This link can't be played, since {link.from.label} has no exit{place}."
+}
+
+view RouteFields(link: Link) {
+  // The link's own exit is listed even if it has been unmarked.
+  live exits = List
+    .filled_by(phrase.max_beats, beat => beat)
+    .filter(beat => studio.score.loop_of(link.from).has_exit(beat) or link.only_exit == beat)
+
+  <select
+    aria-label="Leaves from"
+    value={link.only_exit}
+    on.change={change_link(link, it => it.only_exit = value)}
+  >
+    <option value="">"From any exit"</option>
+    for exit in @exits { <option value={exit}>"After beat {exit + 1} only"</option> }
+  </select>
+  <select aria-label="Leads to" value={link.to} on.change={change_link(link, it => it.to = value)}>
+    for band in Band.all.filter(band => band != link.from) {
+      <option value={band.name}>"To {band.label}"</option>
+    }
+  </select>
+}
+
+view PhraseFields(part: Part, written: Phrase) {
+  <select
+    aria-label="Length"
+    value={written.beats}
+    on.change={change_phrase(part, it => it.beats = value)}
+  >
+    for beats in 1..=phrase.max_beats { <option value={beats}>{status.beats(beats)}</option> }
+  </select>
+  <select
+    aria-label="Voice"
+    value={written.voice}
+    on.change={change_phrase(part, it => it.voice = value)}
+  >
+    for voice in Voice.all { <option value={voice.name}>{voice.label}</option> }
+  </select>
+}

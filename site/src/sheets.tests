@@ -1,0 +1,79 @@
+import test_tabs { css, open_tab }
+import ./driving { FakeSpeaker, detail, headline, wait_for_beat }
+import ./speaker { Speaker }
+
+with test_tabs, Speaker = FakeSpeaker {}
+
+test "a new link fills a gap, and the planner takes it" {
+  tab = open_tab("/")
+  tab.click("Add a link from Orbit")
+  expect tab.value("Name") == "Link 7" and tab.value("Leads to") == "ground"
+  tab.type("Name", " Free fall ")
+  tab.press("enter")
+  tab.press_in("Elevator", "end")
+  wait_for_beat(tab, 18)
+  tab.press_in("Elevator", "home")
+  wait_for_beat(tab, 20)
+  expect detail(tab) == "From the exit after beat 8, by Free fall. Ground arrives in 7 beats."
+}
+
+test "a blank name is put back" {
+  tab = open_tab("/")
+  tab.click("Lift-off, to Storm")
+  tab.type("Name", " ")
+  tab.press("enter")
+  expect tab.value("Name") == "Lift-off"
+}
+
+test "a link that can't be played, or is never chosen, says why" {
+  tab = open_tab("/")
+  tab.click("Exit after beat 8")
+  tab.click("Thunderclap, to Storm")
+  expect tab.texts(css(".trouble"))
+    == ["This link can't be played, since Ground has no exit after beat 8."]
+  expect tab.texts(css(".idle")) == ["Thunderclap"]
+  tab.type("Leaves from", "From any exit")
+  expect tab.count(css(".trouble")) == 0 and tab.texts(css(".idle")) == ["Lift-off"]
+  tab.click("Lift-off, to Storm")
+  expect tab.texts(css(".trouble"))
+    == ["This link is never chosen, since another way to Storm is always as soon."]
+}
+
+test "a link that's deleted as it plays still finishes" {
+  tab = open_tab("/")
+  tab.press_in("Elevator", "end")
+  wait_for_beat(tab, 5)
+  expect tab.value("Name") == "Lift-off"
+  tab.click("Delete this link")
+  wait_for_beat(tab, 8)
+  expect headline(tab) == "Lift-off is playing" and not tab.is_visible("Lift-off, to Storm")
+  wait_for_beat(tab, 9)
+  expect headline(tab) == "Leaving Storm in 4 beats"
+  tab.click("Undo")
+  expect tab.is_visible("Lift-off, to Storm")
+}
+
+test "the editor follows the music until it's touched" {
+  tab = open_tab("/")
+  tab.press_in("Elevator", "end")
+  wait_for_beat(tab, 9)
+  expect tab.is_visible(css("h2", text: "Storm loop"))
+  tab.click("B5 on beat 1")
+  wait_for_beat(tab, 17)
+  expect tab.is_visible(css("h2", text: "Storm loop")) and tab.count(css(".playhead")) == 0
+  tab.click("Follow the music")
+  expect tab.is_visible(css("h2", text: "Orbit loop")) and tab.count(css(".playhead")) == 1
+}
+
+test "undoing a new link takes it off the sheet" {
+  tab = open_tab("/")
+  tab.click("Add a link from Storm")
+  tab.click("Undo")
+  expect tab.is_visible(css("h2", text: "Ground loop"))
+}
+
+test "links can be added up to the limit" {
+  tab = open_tab("/")
+  for _ in 0..12 { tab.click("Add a link from Storm") }
+  expect tab.is_disabled("Add a link from Ground") and tab.count(css(".name")) == 18
+}

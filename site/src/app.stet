@@ -1,3 +1,4 @@
+import widgets/toasts
 import widgets/tooltips
 import ./conductor { Conductor }
 import ./editor { Editor }
@@ -23,6 +24,7 @@ view Page() {
     <div class="shaft-area"><Shaft/></div>
     <Conductor/>
     <div class="work"><Editor/></div>
+    <toasts.ToastList/>
     <tooltips.Tooltips/>
   </main>
 }

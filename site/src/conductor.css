@@ -31,7 +31,10 @@ hgroup p { margin: 0; color: var(--muted-foreground); overflow-wrap: anywhere; }
 .log p { margin: 0; overflow: hidden; text-overflow: ellipsis; white-space: nowrap; }
 .log p:not(:last-child) { opacity: 0.65; }
 .log span { display: inline-block; min-width: 58px; color: var(--muted-foreground); font-variant-numeric: tabular-nums; }
-.notable { color: var(--alarm); }
+.log[hidden] { display: none; }
+.program { display: flex; flex-wrap: wrap; gap: 0 10px; margin: 0; font-size: 0.75rem; font-variant-numeric: tabular-nums; }
+.program button { min-height: 0; font-size: inherit; }
+.notable, .recording { color: var(--alarm); }
 
 @media (max-width: 1100px) {
   header { flex-wrap: wrap; row-gap: 4px; }

@@ -1,8 +1,11 @@
 // Shows what the music is doing, and what it will do next.
-import ./player
+import icons { Icon }
+import ./player { Replay }
+import ./samples { tour }
 import ./status
 import ./studio
 import ./timeline { Timeline }
+import ./trip { clock_text }
 
 pub view Conductor() {
   live now = status.describe(studio.score, player.place, player.target)
@@ -29,7 +32,19 @@ pub view Conductor() {
           <p>{@now.detail}</p>
         }
       </hgroup>
-      <div class="log" role="log" aria-label="Decisions">
+      if player.transport == :unstarted {
+        <button
+          on.click={player.replay(Replay {
+            id: tour.id,
+            name: tour.name,
+            altitudes: tour.altitudes,
+          })}
+        >
+          <Icon name={icons.rocket}/>
+          "Take the tour"
+        </button>
+      }
+      <div class="log" hidden={player.transport == :unstarted} role="log" aria-label="Decisions">
         for entry in player.log key (entry.tick, entry.event.words()) {
           <p class.notable={entry.event is :canceled(_) | :too_late(_) | :no_route(_)}>
             <span>"Beat {entry.count}"</span>
@@ -38,6 +53,27 @@ pub view Conductor() {
         }
       </div>
     </header>
-    <Timeline/>
+    <Timeline><ProgramLine/></Timeline>
   </section>
+}
+
+view ProgramLine() {
+  live elapsed = clock_text(player.journey.frame.tick)
+  live words: Text? = match player.program {
+    :recording => "Recording, {@elapsed} of at most {clock_text(trip.max_ticks)}"
+    :replaying(replay) =>
+      "Replaying {replay.name}, {@elapsed} of {clock_text(replay.altitudes.size - 1)}"
+    :driving if player.cued is none => none
+    :driving if player.place is :in_link(link, _) => "Starting once {link.name} has finished"
+    :driving => "Starting on the next beat"
+  }
+
+  if @words is some(words) {
+    <p class="program" class.recording={player.is_recording}>
+      <span>{words}</span>
+      if not player.is_recording {
+        <button class="link" on.click={player.end_program()}>"Stop the replay"</button>
+      }
+    </p>
+  }
 }

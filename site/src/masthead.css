@@ -4,6 +4,10 @@ h1 { margin: 0 auto 0 0; font-size: 1.35rem; font-weight: 600; }
 .knob input { width: 84px; }
 .tools { display: flex; }
 .play { min-width: 92px; }
+.record { min-width: 132px; }
+.record i { width: 10px; height: 10px; border-radius: 50%; background: var(--alarm); }
+.recording { border-color: var(--alarm); }
+.recording i { border-radius: 2px; }
 
 @media (max-width: 760px) {
   .masthead { grid-column: 1 / 3; justify-content: space-between; gap: 6px; }

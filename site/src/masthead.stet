@@ -31,6 +31,10 @@ pub view Masthead() {
         <Icon name={icons.redo_2}/>
       </button>
     </div>
+    <button class="record" class.recording={player.is_recording} on.click={player.record_or_stop()}>
+      <i></i>
+      if player.is_recording { "Save the trip" } else { "Record a trip" }
+    </button>
     <button class="primary play" on.click={player.play_or_pause()}>
       <Icon name={if player.is_playing { icons.pause } else { icons.play }}/>
       if player.is_playing { "Pause" } else { "Play" }

@@ -2,15 +2,17 @@
 import ./elevator { Altitude, Pace }
 import ./events { Entry }
 import ./journey { Frame, Journey }
+import ./library
 import ./ride
 import ./score { Band }
 import ./speaker { Speaker }
 import ./studio
 import ./tones
+import ./trip
 
 const tick_length = Duration.from_ms(ride.tick_ms)
 const start_altitude = 40
-pub const frames_kept = 200
+const frames_kept = 200
 const entries_kept = 3
 
 // After a longer stall than this, the music carries on late and doesn't rush to catch up.
@@ -18,7 +20,18 @@ const longest_catch_up = 200ms
 
 pub type Transport = unstarted | playing | paused
 
+// A replay has an id if it's of a saved trip.
+pub data Replay { id: Int? = none, name: Text, altitudes: List<Altitude> }
+
+// A recording and a replay each begin a new journey, from the top of a loop, so that they match.
+pub type Program = driving | recording | replaying(Replay)
+
 pub var transport = Transport.unstarted
+pub var program = Program.driving
+
+// This program is waiting for a beat on which it wouldn't cut a link short.
+pub var cued: Program? = none
+
 pub var car = elevator.parked_at(start_altitude)
 pub var journey = Journey(studio.score, start_altitude)
 
@@ -26,15 +39,18 @@ pub var journey = Journey(studio.score, start_altitude)
 pub var recent_frames: List<Frame> = [@journey.frame]
 pub var log = List<Entry>()
 
-pub live is_playing = @transport == :playing
-pub live target = elevator.band_at(@car.altitude)
-pub live place = @journey.music.place
+var recorded_frames = List<Frame>()
 
 // This is the speaker's clock, which counts every tick that has been played.
 var ticks = 0
 
+pub live is_playing = @transport == :playing
+pub live is_recording = @program is :recording or @cued is some(:recording)
+pub live target = elevator.band_at(@car.altitude)
+pub live place = @journey.music.place
+
 pub fn play() {
-  if @transport == :unstarted { sound_beat() }
+  if @transport == :unstarted { begin(:driving) }
   @transport = :playing
 }
 
@@ -47,6 +63,7 @@ pub fn play_or_pause() {
 // The first touch of the elevator starts the music, but a pause is respected.
 pub fn drive_to(goal: Altitude, pace: Pace) {
   if @transport == :unstarted { play() }
+  if @program is :replaying(_) { @program = :driving }
   @car.goal = goal
   @car.pace = pace
 }
@@ -54,6 +71,36 @@ pub fn drive_to(goal: Altitude, pace: Pace) {
 pub fn call_to(band: Band) { drive_to(elevator.middle_of(band), :cruise) }
 
 pub fn brake() { @car.goal = @car.altitude }
+
+pub fn record_or_stop() {
+  if @is_recording { end_program() } else { cue(:recording) }
+}
+
+pub fn replay(wanted: Replay) { cue(:replaying(wanted)) }
+
+// The music goes on, and the elevator is free again.
+pub fn end_program() {
+  if @program is :recording { library.keep(@recorded_frames) }
+  @program = :driving
+  @cued = none
+}
+
+fn cue(next: Program) {
+  end_program()
+  if @is_playing or @place is :in_link(_, _) { @cued = next } else { begin(next) }
+  @transport = :playing
+}
+
+fn begin(next: Program) {
+  if next is :replaying(replayed) { @car = elevator.parked_at(replayed.altitudes[0]) }
+  @program = next
+  @cued = none
+  @journey = Journey(studio.score, @car.altitude)
+  @recent_frames = [@journey.frame]
+  @recorded_frames = [@journey.frame]
+  @log = []
+  sound_beat()
+}
 
 // This uses timers and not frames, so that the music goes on in a hidden tab.
 task keep_time {
@@ -64,27 +111,42 @@ task keep_time {
     due = due + tick_length
     await sleep(max(due - Clock.monotonic(), 0ms))
     if Clock.monotonic() - due > longest_catch_up { due = Clock.monotonic() }
-    tick()
+    @car.tick()
+    if @is_playing { tick() }
   }
 }
 
 fn tick() {
-  @car.tick()
-  if not @is_playing { return }
-  @ticks += 1
   before = @journey.frame
+  if @program is :replaying(replayed) { follow(replayed, before.tick + 1) }
+  @ticks += 1
   @journey.advance(studio.score, @car.altitude)
-  if @journey.frame.onset != :nothing { sound_beat() }
-  @recent_frames.push(@journey.frame)
-  keep_last(edit @recent_frames, frames_kept)
-  for entry in events.entries_between(before, @journey.frame) {
-    @log.push(entry)
-    keep_last(edit @log, entries_kept)
+  if @journey.frame.onset != :nothing {
+    is_mid_link = @place is :in_link(_, beat) and beat > 0
+    if @cued is some(next) and not is_mid_link { return begin(next) }
+    sound_beat()
+  }
+
+  remember(before, @journey.frame)
+}
+
+fn follow(replayed: Replay, tick: Int) {
+  altitude = replayed.altitudes.get(tick) else return end_program()
+  @car = elevator.parked_at(altitude)
+}
+
+fn remember(before: Frame, frame: Frame) {
+  push_latest(edit @recent_frames, frame, frames_kept)
+  for entry in events.entries_between(before, frame) { push_latest(edit @log, entry, entries_kept) }
+  if @program is :recording {
+    @recorded_frames.push(frame)
+    if frame.tick == trip.max_ticks { end_program() }
   }
 }
 
-fn keep_last<T>(edit items: List<T>, count: Size) {
-  items.remove_range(0, max(items.size - count, 0))
+fn push_latest<T>(edit items: List<T>, take item: T, kept: Size) {
+  items.push(item)
+  items.remove_range(0, max(items.size - kept, 0))
 }
 
 // A beat seldom falls right on a tick, so it's dated back to when it really began.

@@ -6,3 +6,4 @@
 .future { position: absolute; inset: 0 0 0 var(--now); border-left: 2px solid white; background: rgb(10 12 28 / 0.3); }
 .future span { position: absolute; top: 1px; left: 6px; color: var(--muted-foreground); font-size: 0.68rem; }
 .key-exit { width: 9px; height: 9px; border: 1.5px solid white; border-radius: 50%; }
+.caption { display: flex; flex-wrap: wrap; justify-content: space-between; gap: 4px 16px; }

@@ -10,7 +10,7 @@ import ./studio
 const span = 480
 const ticks_ahead = 320
 
-pub view Timeline() {
+pub view Timeline(children: view()) {
   live ahead = player.journey.forecast(studio.score, player.car.altitude, ticks_ahead)
   live frames = player.recent_frames + @ahead
   live stretches = stretches_of(@frames)
@@ -27,6 +27,9 @@ pub view Timeline() {
       </div>
       <div class="future"><span>"Planned"</span></div>
     </Chart>
-    <Legend><span><i class="key-exit"></i>"Exit"</span></Legend>
+    <div class="caption">
+      <Legend><span><i class="key-exit"></i>"Exit"</span></Legend>
+      children()
+    </div>
   </div>
 }

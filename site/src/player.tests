@@ -1,0 +1,79 @@
+import json
+import test_tabs { BrowserTab, css, open_tab, wait }
+import ./driving { FakeSpeaker, beat_count, headline, wait_for_beat }
+import ./starter { starter_score }
+import ./trip { Trip }
+
+with test_tabs, Speaker = FakeSpeaker {}
+
+fn program_line(tab: BrowserTab) -> List<Text> { tab.texts(css(".program span")) }
+
+fn saved_trips(tab: BrowserTab) -> List<Trip> {
+  json.decode<List<Trip>>(tab.stored(:local, "trips") else return [])
+}
+
+test "what's recorded is what the same score would do again" {
+  tab = open_tab("/")
+  tab.click("Play")
+  wait_for_beat(tab, 3)
+  tab.click("Record a trip")
+  wait(1s)
+  expect beat_count(tab) == 1 and program_line(tab) == ["Recording, 0:00 of at most 2:00"]
+  for key in ["end", "home", "end"] {
+    tab.press_in("Elevator", key)
+    wait(800ms)
+  }
+
+  tab.click("Pause")
+  wait(3s)
+  tab.click("Play")
+  wait(7s)
+  tab.click("Save the trip")
+  expect tab.is_visible("Trip 1 is saved under Trips.") and program_line(tab).is_empty()
+  saved = saved_trips(tab)[0]
+  expect trip.clock_text(saved.altitudes.size) == "0:09"
+  expect saved.recorded.links == 2 and saved.recorded.cancellations == 1
+  expect saved.recorded == trip.outcome_of(journey.follow(starter_score, saved.altitudes))
+}
+
+test "a recording waits for a link to finish, even from a pause" {
+  tab = open_tab("/")
+  tab.press_in("Elevator", "end")
+  wait_for_beat(tab, 5)
+  tab.click("Pause")
+  tab.click("Record a trip")
+  wait_for_beat(tab, 8)
+  expect program_line(tab) == ["Starting once Lift-off has finished"]
+  wait(600ms)
+  expect beat_count(tab) == 1 and headline(tab) == "Orbit is playing"
+  expect Speaker.beats.size == 9
+}
+
+test "a recording that's stopped before it begins saves nothing" {
+  tab = open_tab("/")
+  tab.click("Record a trip")
+  tab.click("Save the trip")
+  expect tab.is_visible("That trip was too short to keep.")
+  tab.click("Record a trip")
+  tab.click("Save the trip")
+  wait(2s)
+  expect saved_trips(tab).is_empty() and program_line(tab).is_empty()
+}
+
+test "a recording saves itself at two minutes" {
+  set_time_limit(120s)
+  tab = open_tab("/")
+  tab.click("Record a trip")
+  wait(122s)
+  expect saved_trips(tab)[0].altitudes.size == 2401 and tab.is_visible("Record a trip")
+}
+
+test "taking hold of the elevator ends a replay, and the music goes on" {
+  tab = open_tab("/")
+  tab.click("Take the tour")
+  wait_for_beat(tab, 7)
+  expect program_line(tab) == ["Replaying The grand tour, 0:03 of 0:48"]
+  tab.press_in("Elevator", "home")
+  wait_for_beat(tab, 12)
+  expect program_line(tab).is_empty() and tab.attribute("Elevator", "aria-valuenow") == "0"
+}

@@ -37,6 +37,7 @@ select, input:not([type]) { background-color: var(--panel); }
 .shaft-area { position: sticky; top: 0; display: grid; grid-area: 1 / 1 / 4; height: 100dvh; }
 
 .work { min-width: 0; padding-bottom: 16px; }
+.work [role="tabpanel"] { padding-top: 12px; }
 
 @media (max-width: 760px) {
   .studio { grid-template: auto auto 1fr / 132px minmax(0, 1fr); gap: 10px; padding: 0 10px; }

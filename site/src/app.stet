@@ -1,11 +1,11 @@
 import widgets/toasts
 import widgets/tooltips
 import ./conductor { Conductor }
-import ./editor { Editor }
 import ./elevator
 import ./masthead { Masthead }
 import ./shaft { Shaft }
 import ./speaker { BrowserSpeaker, Speaker }
+import ./workbench { Workbench }
 
 with Speaker = BrowserSpeaker {}
 
@@ -23,7 +23,7 @@ view Page() {
     <Masthead/>
     <div class="shaft-area"><Shaft/></div>
     <Conductor/>
-    <div class="work"><Editor/></div>
+    <Workbench/>
     <toasts.ToastList/>
     <tooltips.Tooltips/>
   </main>

@@ -1,6 +1,6 @@
 // Shows what the music is doing, and what it will do next.
 import icons { Icon }
-import ./player { Replay }
+import ./player
 import ./samples { tour }
 import ./status
 import ./studio
@@ -33,13 +33,7 @@ pub view Conductor() {
         }
       </hgroup>
       if player.transport == :unstarted {
-        <button
-          on.click={player.replay(Replay {
-            id: tour.id,
-            name: tour.name,
-            altitudes: tour.altitudes,
-          })}
-        >
+        <button on.click={player.replay(player.replay_of(tour))}>
           <Icon name={icons.rocket}/>
           "Take the tour"
         </button>

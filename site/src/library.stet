@@ -20,3 +20,24 @@ pub fn keep(frames: [Frame]) {
     toasts.show("{recorded.name} is saved under Trips.", kind: :success)
   }
 }
+
+pub fn rename(id: Int, name: Str) {
+  if name.is_blank() { return }
+  @saved.change(
+    it => for edit one in it {
+      if one.id == id { one.name = name.trim() }
+    }
+  )
+}
+
+pub action delete(doomed: Trip) {
+  overlap if running
+
+  position = @trips.find_where(one => one.id == doomed.id) else return
+  @saved.change(it => it.retain(one => one.id != doomed.id))
+  if await toasts.show_with_button("{doomed.name} was deleted.", "Bring it back") {
+    @saved.change(it => if not it.any(one => one.id == doomed.id) {
+      it.insert(min(position, it.size), doomed)
+    })
+  }
+}

@@ -8,7 +8,7 @@ import ./score { Band }
 import ./speaker { Speaker }
 import ./studio
 import ./tones
-import ./trip
+import ./trip { Trip }
 
 const tick_length = Duration.from_ms(ride.tick_ms)
 const start_altitude = 40
@@ -74,6 +74,10 @@ pub fn brake() { @car.goal = @car.altitude }
 
 pub fn record_or_stop() {
   if @is_recording { end_program() } else { cue(:recording) }
+}
+
+pub fn replay_of(saved: Trip) -> Replay {
+  Replay { id: saved.id, name: saved.name, altitudes: saved.altitudes }
 }
 
 pub fn replay(wanted: Replay) { cue(:replaying(wanted)) }

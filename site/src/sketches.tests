@@ -21,3 +21,41 @@ pub const steady_score = Score { ..starter_score, tempo: 120 }
 pub fn stays(stops: [(Band, Int)]) -> List<Altitude> {
   stops.flat_map(((band, ticks)) => List.filled(ticks, middle_of(band)))
 }
+
+pub type Short = Int where 1 <= it <= 6
+pub type EarlyBeat = Int where 0 <= it < 6
+
+pub data LinkSketch { beats: Short, only_exit: EarlyBeat? }
+
+pub data LoopSketch {
+  beats: Short,
+  exits: List<EarlyBeat>,
+  onward: List<LinkSketch>,
+  back: List<LinkSketch>,
+}
+
+// A generated Score seldom has a route, so tests generate one of these, whose numbers are small.
+pub data Sketch { tempo: score.Tempo, loops: [LoopSketch; 3] }
+
+pub fn Sketch.score(self) -> Score {
+  var links = List<Link>()
+  for i, sketch in @loops {
+    for turn, sketches in [sketch.onward, sketch.back] {
+      for link in sketches[..min(sketches.size, 3)] {
+        links.push(
+          silent_link(
+            Band.all[i],
+            Band.all[(i + turn + 1) % 3],
+            link.beats,
+            only_exit: link.only_exit,
+          )
+        )
+      }
+    }
+  }
+
+  loops = @loops.map(
+    sketch => silent_loop(sketch.beats, sketch.exits.map(exit => Beat(exit % sketch.beats)))
+  )
+  Score { tempo: @tempo, ground: loops[0], storm: loops[1], orbit: loops[2], links }
+}

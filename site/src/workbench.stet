@@ -2,10 +2,12 @@
 import widgets/tabs
 import ./editor { Editor }
 import ./library
+import ./report { Report }
 import ./trips { Trips }
 
 table Bench | label: Str {
   writing   | "Score"
+  checking  | "Waits"
   replaying | "Trips"
 }
 
@@ -22,6 +24,9 @@ pub view Workbench() {
     >
       view label(tab) {
         {tab.label}
+        if tab == :checking and not report.gaps.is_empty() {
+          <span class="badge danger">"{report.gaps.size} with no route"</span>
+        }
         if tab == :replaying {
           <span class="badge" aria-hidden="true">{library.trips.size}</span>
         }
@@ -30,6 +35,7 @@ pub view Workbench() {
     <tabs.Panel id="bench">
       match @bench {
         :writing => <Editor/>
+        :checking => <Report/>
         :replaying => <Trips/>
       }
     </tabs.Panel>

@@ -1,0 +1,65 @@
+import test_tabs { BrowserTab, css, open_tab }
+import ./driving { FakeSpeaker, detail, headline, wait_for_beat }
+import ./speaker { Speaker }
+
+with test_tabs, Speaker = FakeSpeaker {}
+
+fn open_report() -> BrowserTab {
+  tab = open_tab("/")
+  tab.type("Tempo", "120")
+  tab.click("Waits")
+  tab
+}
+
+test "the report gives each change's longest wait, and when it comes" {
+  tab = open_report()
+  expect tab.texts(css(".verdict")) == [
+    "Every band has a route. The longest possible wait is 28 beats, or 14.0 s, from Orbit to Ground.",
+  ]
+  expect tab.texts(css(".change")) == [
+    "Ground to Storm", "Ground to Orbit", "Storm to Ground", "Storm to Orbit", "Orbit to Ground",
+    "Orbit to Storm",
+  ]
+  expect tab.texts(css(".longest")) == [
+    "12 beats 6.0 s", "20 beats 10.0 s", "12 beats 6.0 s", "12 beats 6.0 s", "28 beats 14.0 s",
+    "20 beats 10.0 s",
+  ]
+  expect tab.texts(css(".moment")) == [
+    "As Ground's beat 9 begins",
+    "As Touchdown begins",
+    "As Lift-off begins",
+    "As Lift-off begins",
+    "As Slingshot begins",
+    "As Slingshot begins",
+  ]
+  expect tab.texts(css(".bars small"))
+    == ["3 to 12", "9 to 16", "5 to 8", "5 to 8", "13 to 20", "5 to 12"]
+
+  // From Ground's fifth beat the wait is 6, on a scale of 28.
+  bar = tab.attribute(
+    css("tbody tr:has([aria-label='Hear Ground to Storm']) i:nth-child(5)"),
+    "style",
+  ) else ""
+  expect bar.contains("height: 21%")
+}
+
+test "a band with no route is flagged, in the direction that lacks one" {
+  tab = open_tab("/")
+  tab.click("Touchdown, to Ground")
+  tab.click("Delete this link")
+  expect tab.texts(css("[role=tab] .danger")) == ["2 with no route"]
+  tab.click(css("[role=tab]:has(.danger)"))
+  expect tab.texts(css(".verdict"))
+    == ["There's no route from Storm to Ground, or from Orbit to Ground."]
+  expect tab.texts(css(".longest")).map(text => text == "No route")
+    == [false, false, true, false, true, false]
+}
+
+test "the worst case can be heard" {
+  tab = open_report()
+  tab.click("Hear Ground to Storm")
+  wait_for_beat(tab, 10)
+  expect detail(tab) == "From the exit after beat 16, by Lift-off. Storm arrives in 11 beats."
+  wait_for_beat(tab, 21)
+  expect headline(tab) == "Storm is playing"
+}

@@ -1,5 +1,7 @@
 // Which loop or link the editor shows.
+import ./audition
 import ./edits { Part }
+import ./place { Place }
 import ./player
 import ./studio
 
@@ -15,8 +17,10 @@ pub live part: Part = {
   if is_there { wanted } else { :band_loop(player.place.band()) }
 }
 
-pub live sounding: Part? = if player.is_playing { edits.part_at(player.place) } else { none }
-pub live playhead: Int? = if @sounding == @part { player.place.beat() } else { none }
+live heard: Place? = if player.is_playing { player.place } else { audition.place }
+
+pub live sounding = @heard.map(place => edits.part_at(place))
+pub live playhead: Int? = if @sounding == @part { @heard?.beat() } else { none }
 
 pub fn choose(wanted: Part) { @chosen = wanted }
 

@@ -1,5 +1,6 @@
 // The settings and the grid for one loop or link.
 import icons { Icon }
+import ./audition
 import ./edits { Part }
 import ./phrase { Beat, Phrase, Voice }
 import ./roll { Roll, change_phrase }
@@ -113,4 +114,11 @@ view PhraseFields(part: Part, written: Phrase) {
   >
     for voice in Voice.all { <option value={voice.name}>{voice.label}</option> }
   </select>
+  <button
+    class="listen"
+    on.click={if audition.is_running { audition.stop() } else { audition.listen_to(part) }}
+  >
+    <Icon name={if audition.is_running { icons.square } else { icons.headphones }}/>
+    if audition.is_running { "Stop" } else { "Listen" }
+  </button>
 }

@@ -1,6 +1,8 @@
-import test_tabs { css, open_tab }
+import test_tabs { css, open_tab, wait }
 import ./driving { FakeSpeaker, detail, headline, wait_for_beat }
 import ./speaker { Speaker }
+import ./starter { starter_score }
+import ./tones { tones_of_beat }
 
 with test_tabs, Speaker = FakeSpeaker {}
 
@@ -76,4 +78,30 @@ test "links can be added up to the limit" {
   tab = open_tab("/")
   for _ in 0..12 { tab.click("Add a link from Storm") }
   expect tab.is_disabled("Add a link from Ground") and tab.count(css(".name")) == 18
+}
+
+test "a link can be heard between the bars around it" {
+  tab = open_tab("/")
+  tab.click("Thunderclap, to Storm")
+  tab.click("Listen")
+  wait(2400ms)
+  expect tab.count(css(".overlay :first-child.playhead")) == 1
+  wait(4s)
+  score = starter_score
+  expect Speaker.beats.map(beat => beat.0)
+    == [4, 5, 6, 7].map(beat => tones_of_beat(score.ground.phrase, beat, 112))
+      + [0, 1].map(beat => tones_of_beat(score.links[1].phrase, beat, 112))
+      + [0, 1, 2, 3].map(beat => tones_of_beat(score.storm.phrase, beat, 112))
+  expect tab.is_visible("Listen") and tab.count(css(".playhead")) == 0
+}
+
+test "listening and playing never sound together" {
+  tab = open_tab("/")
+  tab.click("Play")
+  tab.click("Listen")
+  expect headline(tab) == "Paused" and tab.is_visible("Stop")
+  tab.click("Play")
+  heard = Speaker.beats.size
+  wait_for_beat(tab, 5)
+  expect Speaker.beats.size == heard + 4 and tab.is_visible("Listen")
 }

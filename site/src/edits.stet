@@ -61,3 +61,16 @@ fn scale_run(destination: Phrase, is_rising: Bool) -> Phrase {
 
   Phrase { beats: 2, voice: destination.voice, chords: [:g_major; phrase.max_bars], notes }
 }
+
+// A file that was written by hand may give two links the same id.
+pub fn renumbered(take score: Score) -> Score {
+  for i in 0..score.links.size { score.links[i].id = i + 1 }
+  score
+}
+
+// This keeps the chords, the voices and the exits, as something to start from.
+pub fn blank(take score: Score) -> Score {
+  for band in Band.all { score.loop_of(band).phrase.notes = [] }
+  score.links = []
+  score
+}

@@ -1,6 +1,7 @@
 // The title, and the controls that are always in reach.
 import icons { Icon }
 import storage
+import ./menu { ScoreTools }
 import ./player
 import ./score
 import ./speaker { Speaker }
@@ -30,6 +31,7 @@ pub view Masthead() {
       >
         <Icon name={icons.redo_2}/>
       </button>
+      <ScoreTools/>
     </div>
     <button class="record" class.recording={player.is_recording} on.click={player.record_or_stop()}>
       <i></i>

@@ -1,0 +1,52 @@
+import test_tabs { BrowserTab, css, open_tab }
+import ./driving { FakeSpeaker }
+import ./speaker { Speaker }
+import ./starter { starter_score }
+
+with test_tabs, Speaker = FakeSpeaker {}
+
+fn choose(tab: BrowserTab, item: Str) {
+  tab.click("More")
+  tab.click(item)
+}
+
+fn open_file(tab: BrowserTab, contents: [u8]) {
+  tab.add_file("mine.json", "application/json", contents)
+  tab.type(css("input[type=file]"), "mine.json")
+}
+
+test "a downloaded score opens again, over a blank one" {
+  tab = open_tab("/")
+  tab.type("Tempo", "90")
+  choose(tab, "Download the score")
+  choose(tab, "Start a blank score")
+  expect tab.count(css(".cell[aria-pressed=true]")) == 0 and tab.count(css(".no-route")) == 2
+  choose(tab, "Restore the example")
+  expect tab.texts(css("#tempo")) == ["112 bpm"]
+  open_file(tab, tab.downloads()[0].body)
+  expect json.decode<Score>(tab.stored(:local, "score") else "")
+    == Score { ..starter_score, tempo: 90 }
+  tab.click("Undo")
+  expect tab.texts(css("#tempo")) == ["112 bpm"]
+}
+
+test "a file that isn't a valid score changes nothing" {
+  tab = open_tab("/")
+  good = json.encode(starter_score)
+  bad = each(
+    "",
+    "[1]",
+    good.replace(`"tempo":112`, `"tempo":0`),
+    good.replace(`"to":"storm"`, `"to":"ground"`),
+  )
+  open_file(tab, bad)
+  expect tab.is_visible("mine.json isn't a score from this page, so nothing has changed.")
+  expect tab.is_disabled("Undo")
+}
+
+test "links that share an id in a file can be edited apart" {
+  tab = open_tab("/")
+  open_file(tab, json.encode(starter_score).replace(`"id":2`, `"id":1`))
+  tab.click("Thunderclap, to Storm")
+  expect tab.value("Name") == "Thunderclap"
+}

@@ -64,6 +64,21 @@ pub fn follow(score: Score, altitudes: [Altitude]) -> List<Frame> {
   frames
 }
 
+// The place for each beat of a journey. If that ends during a link, the link is played out.
+pub fn places_played(score: Score, altitudes: [Altitude]) -> List<Place> {
+  var music = Ride(band_at(altitudes.first() else return []))
+  var places: List<Place> = [music.place]
+  for altitude in altitudes[1..] {
+    if music.tick(score, band_at(altitude)) { places.push(music.place) }
+  }
+
+  while places[places.size - 1] is :in_link(_, _) {
+    places.push(places[places.size - 1].carry_on(score))
+  }
+
+  places
+}
+
 fn frame_of(score: Score, music: Ride, altitude: Altitude, tick: Int, onset: Onset) -> Frame {
   Frame {
     tick,

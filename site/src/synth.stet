@@ -4,7 +4,7 @@ import random
 import ./phrase { Drum, Voice }
 import ./tones { Tone, hertz }
 
-pub const echo_seconds = 2.2
+const echo_seconds = 2.2
 
 // Whatever is connected to `wet` is heard in the room as well.
 pub type Synth { context: BaseAudioContext, dry: GainNode, wet: GainNode, noise: AudioBuffer }

@@ -3,6 +3,7 @@ import icons { Icon }
 import ./chart { CancelMarks, Chart, ElevatorLine, Legend, MusicLine }
 import ./journey
 import ./library
+import ./mixdown
 import ./player
 import ./ride
 import ./studio
@@ -46,6 +47,15 @@ view TripCard(saved: Trip) {
       >
         <Icon name={icons.play}/>
         "Replay"
+      </button>
+      <button
+        class="small"
+        aria-label="Download {saved.name} as sound"
+        aria-busy={mixdown.download.running_for(saved.id)}
+        on.click={mixdown.download(saved.id)}
+      >
+        <Icon name={icons.download}/>
+        "WAV"
       </button>
       <button
         class="ghost icon small"

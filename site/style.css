@@ -15,6 +15,17 @@
   --alarm: #ff8585;
 }
 
+/* The page is always at night, and the look's gray surfaces are turned to navy to match. */
+:root, .dark {
+  --background: #0a0c1c;
+  --card: #12162c;
+  --popover: #1a1f3b;
+  --muted: #1a1f3b;
+  --secondary: #222849;
+  --accent: #2b325a;
+  --border: #272d4d;
+}
+
 body { background: var(--ink); }
 select, input:not([type]) { background-color: var(--panel); }
 
@@ -41,6 +52,6 @@ select, input:not([type]) { background-color: var(--panel); }
 
 @media (max-width: 760px) {
   .studio { grid-template: auto auto 1fr / 132px minmax(0, 1fr); gap: 10px; padding: 0 10px; }
-  .shaft-area { position: static; grid-area: 2 / 1; height: auto; min-height: 380px; }
+  .shaft-area { position: static; grid-area: 2 / 1; height: 420px; }
   .work { grid-column: 1 / 3; }
 }

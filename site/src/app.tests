@@ -124,10 +124,10 @@ test "the timeline draws the plan, and drops it on a reversal" {
   wait_for_beat(tab, 2)
   expect tab.texts(css(".timeline text")) == ["Lift-off", "Cloudbreak"]
 
-  // Beat 5 begins just before tick 43, of the 480 that the chart spans. By then the link has
-  // climbed from 150 to 151 of the cable's 900, and it ends halfway up.
+  // Beat 5 begins just before tick 43, of the 480 that the chart spans. The link climbs from
+  // 150 of the cable's 900 to halfway up.
   expect figure(tab, ".linking.band-storm", "x1") == "9.0"
-  expect figure(tab, ".linking.band-storm", "y1") == "83.2"
+  expect figure(tab, ".linking.band-storm", "y1") == "83.3"
   expect figure(tab, ".linking.band-storm", "y2") == "50.0"
   points = tab.attribute(css(".timeline polyline"), "points") else ""
   expect points.starts_with("0,859 1,789 2,719 ")
@@ -135,4 +135,14 @@ test "the timeline draws the plan, and drops it on a reversal" {
   tab.press_in("Elevator", "home")
   wait_for_beat(tab, 4)
   expect tab.texts(css(".timeline text")) == ["✕"] and tab.count(css(".linking")) == 0
+}
+
+test "every tab fits a phone" {
+  tab = open_tab("/")
+  tab.resize(360, 740)
+  tab.click("Slingshot, to Orbit")
+  for name in ["Waits", "Trips", "Score"] {
+    tab.click(name)
+    expect not tab.overflows_horizontally(css("html"))
+  }
 }

@@ -1,17 +1,18 @@
 .conductor {
   display: grid;
-  gap: 10px;
+  gap: 6px;
   min-width: 0;
-  padding: 14px 16px;
+  padding: 8px 16px 10px;
   border: 1px solid var(--line);
   border-radius: 14px;
   background: var(--panel);
 }
 
-header { display: flex; align-items: center; gap: 16px; }
+/* There's room for a second line of detail, so that the editor below never jumps. */
+header { display: flex; align-items: center; gap: 16px; min-height: 66px; }
 hgroup { flex: 1; min-width: 0; }
 h2 { margin: 0; color: var(--band); font-size: 1.3rem; overflow-wrap: anywhere; }
-hgroup p { margin: 0; color: var(--muted-foreground); overflow-wrap: anywhere; }
+hgroup p { margin: 0; line-height: 1.3; color: var(--muted-foreground); overflow-wrap: anywhere; }
 .mood-linking h2 { color: var(--foreground); }
 .mood-stuck h2 { color: var(--alarm); }
 
@@ -44,7 +45,8 @@ hgroup p { margin: 0; color: var(--muted-foreground); overflow-wrap: anywhere; }
 
 @media (max-width: 760px) {
   .conductor { align-content: space-between; padding: 12px; }
-  header { flex-direction: column; align-items: stretch; gap: 6px; }
+  hgroup { flex: none; }
+  header { flex-flow: column; align-items: stretch; gap: 6px; }
   h2 { font-size: 1.1rem; }
   hgroup p { font-size: 0.85rem; }
   .log { height: 36px; }

@@ -9,9 +9,15 @@ h1 { margin: 0 auto 0 0; font-size: 1.35rem; font-weight: 600; }
 .recording { border-color: var(--alarm); }
 .recording i { border-radius: 2px; }
 
+@media (max-width: 1240px) {
+  h1 { flex: 1 1 50%; }
+  .tools { margin-right: auto; }
+}
+
 @media (max-width: 760px) {
   .masthead { grid-column: 1 / 3; justify-content: space-between; gap: 6px; }
-  h1 { width: 100%; }
+  h1 { flex-basis: 100%; }
+  .record, .play { min-width: 0; }
   .knob { flex: 1 1 45%; }
   .knob input { flex: 1; }
 }

@@ -4,7 +4,7 @@
   --label-width: 56px;
   --row-height: clamp(17px, (100dvh - 500px) / 18, 28px);
   position: relative;
-  min-width: calc(var(--label-width) + var(--beats) * 40px);
+  min-width: calc(var(--label-width) + var(--beats) * 36px);
   max-width: calc(var(--label-width) + var(--beats) * 110px);
   padding: 4px 12px 8px 0;
   user-select: none;
@@ -26,7 +26,8 @@
   line-height: 1;
 }
 
-.beat { position: relative; grid-column: span 2; display: block; padding: 0 19px 0 0; color: var(--muted-foreground); font-size: 0.75rem; line-height: 26px; text-align: right; }
+.beat { position: relative; grid-column: span 2; display: block; padding: 0 0 0 4px; color: var(--muted-foreground); font-size: 0.75rem; line-height: 26px; text-align: left; }
+.exit { padding: 0 19px 0 0; text-align: right; }
 
 .exit::after {
   content: "";

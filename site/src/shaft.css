@@ -57,13 +57,17 @@
 }
 
 @media (prefers-reduced-motion: no-preference) {
-  .beckoning { animation: beckon 1.8s ease-out infinite; }
+  .beckoning::before {
+    content: "";
+    position: absolute;
+    inset: 0 -10px;
+    border: 2px solid white;
+    border-radius: 50%;
+    animation: beckon 1.8s ease-out infinite;
+  }
 }
 
-@keyframes beckon {
-  from { box-shadow: 0 0 0 0 rgb(255 255 255 / 0.7); }
-  to { box-shadow: 0 0 0 22px transparent; }
-}
+@keyframes beckon { to { opacity: 0; transform: scale(1.8); } }
 
 @media (max-width: 760px) {
   .shaft { --margin: 26px; border-radius: 14px; }

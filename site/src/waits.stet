@@ -26,7 +26,9 @@ pub fn longest_wait(score: Score, from: Band, to: Band) -> Worst? {
   }
 
   claim if result is none {
-    any place: Place { place.band() == from and wait_for(score, place, to) is none }
+    any place: Place {
+      place.band() == from and can_be_heard(score, place) and wait_for(score, place, to) is none
+    }
   }
 
   worst_of(score, places_bound_for(score, from), to)

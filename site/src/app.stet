@@ -1,7 +1,7 @@
 import widgets/toasts
 import widgets/tooltips
 import ./conductor { Conductor }
-import ./elevator
+import ./keys
 import ./masthead { Masthead }
 import ./shaft { Shaft }
 import ./speaker { BrowserSpeaker, Speaker }
@@ -9,17 +9,8 @@ import ./workbench { Workbench }
 
 with Speaker = BrowserSpeaker {}
 
-fn press(event: KeyEvent) {
-  if event.in_text_field or event.ctrl or event.meta or event.alt { return }
-  match event.key {
-    "w" | "W" => shaft.hold_key(event.code, elevator.top)
-    "s" | "S" => shaft.hold_key(event.code, 0)
-    else => {}
-  }
-}
-
 view Page() {
-  <main class="studio dark" on.keydown={press(event)} on.keyup={shaft.release_key(event.code)}>
+  <main class="studio dark" on.keydown={keys.press(event)} on.keyup={shaft.release_key(event.code)}>
     <Masthead/>
     <div class="shaft-area"><Shaft/></div>
     <Conductor/>

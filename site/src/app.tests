@@ -146,3 +146,19 @@ test "every tab fits a phone" {
     expect not tab.overflows_horizontally(css("html"))
   }
 }
+
+test "the music goes on in a hidden tab" {
+  tab = open_tab("/")
+  tab.click("Play")
+  tab.hide()
+  wait(5s)
+  tab.show()
+  expect beat_count(tab) == 10 and Speaker.beats.size == 10
+}
+
+test "the page survives random use" {
+  set_time_limit(120s)
+  tab = open_tab("/")
+  tab.click(each("Score", "Waits", "Trips"))
+  tab.run_random_steps(50)
+}

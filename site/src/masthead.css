@@ -1,4 +1,4 @@
-.masthead { display: flex; flex-wrap: wrap; align-items: center; gap: 8px 14px; padding-top: 14px; }
+.masthead { display: flex; flex-wrap: wrap; align-items: center; gap: 8px 10px; padding-top: 14px; }
 h1 { margin: 0 auto 0 0; font-size: 1.35rem; font-weight: 600; }
 .knob { display: flex; align-items: center; gap: 8px; color: var(--muted-foreground); font-variant-numeric: tabular-nums; font-weight: 400; white-space: nowrap; }
 .knob input { width: 84px; }
@@ -9,7 +9,7 @@ h1 { margin: 0 auto 0 0; font-size: 1.35rem; font-weight: 600; }
 .recording { border-color: var(--alarm); }
 .recording i { border-radius: 2px; }
 
-@media (max-width: 1240px) {
+@media (max-width: 1270px) {
   h1 { flex: 1 1 50%; }
   .tools { margin-right: auto; }
 }

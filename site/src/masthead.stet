@@ -1,6 +1,7 @@
 // The title, and the controls that are always in reach.
 import icons { Icon }
 import storage
+import ./keys { Help }
 import ./menu { ScoreTools }
 import ./player
 import ./score
@@ -32,6 +33,7 @@ pub view Masthead() {
         <Icon name={icons.redo_2}/>
       </button>
       <ScoreTools/>
+      <Help/>
     </div>
     <button class="record" class.recording={player.is_recording} on.click={player.record_or_stop()}>
       <i></i>

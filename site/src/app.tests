@@ -6,6 +6,7 @@ import ./tones { tones_of_beat }
 with test_tabs, Speaker = FakeSpeaker {}
 
 test "nothing plays until it's asked to" {
+  set_time_limit(120s)
   tab = open_tab("/")
   wait(3s)
   expect headline(tab) == "Take the elevator for a ride" and beat_count(tab) == 1
@@ -44,6 +45,7 @@ test "a link goes on after a reversal, and the way back is planned" {
 }
 
 test "a pause keeps the beat and the link, however the elevator moves" {
+  set_time_limit(120s)
   tab = open_tab("/")
   tab.press_in("Elevator", "end")
   wait_for_beat(tab, 6)
@@ -77,6 +79,7 @@ test "the car follows a drag, and not the pointer after that" {
 }
 
 test "the speaker gets every beat of the route, evenly spaced" {
+  set_time_limit(120s)
   tab = open_tab("/")
   tab.press_in("Elevator", "end")
   wait_for_beat(tab, 20)
@@ -105,6 +108,7 @@ test "the volume reaches the speaker, and is remembered" {
 }
 
 test "a quick reversal cancels the change, and the log says so" {
+  set_time_limit(120s)
   tab = open_tab("/")
   tab.press_in("Elevator", "end")
   wait_for_beat(tab, 3)

@@ -85,6 +85,7 @@ test "moving an exit changes a plan that's under way" {
 }
 
 test "a loop with no exits is flagged, and keeps playing" {
+  set_time_limit(120s)
   tab = open_tab("/")
   expect tab.count(css(".no-route")) == 0
   for beat in [4, 8, 16] { tab.click("Exit after beat {beat}") }

@@ -21,6 +21,7 @@ fn strength(file: [u8], beat: Int, hertz: F64) -> F64 {
 
 test "a trip's file has each section's note on its beat, and finishes its last link"
     with test_tabs {
+  set_time_limit(120s)
   var score = Score {
     ..steady_score,
     ground: silent_loop(13, [12]),

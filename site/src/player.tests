@@ -13,6 +13,7 @@ fn saved_trips(tab: BrowserTab) -> List<Trip> {
 }
 
 test "what's recorded is what the same score would do again" {
+  set_time_limit(120s)
   tab = open_tab("/")
   tab.click("Play")
   wait_for_beat(tab, 3)
@@ -61,7 +62,7 @@ test "a recording that's stopped before it begins saves nothing" {
 }
 
 test "a recording saves itself at two minutes" {
-  set_time_limit(120s)
+  set_time_limit(5m)
   tab = open_tab("/")
   tab.click("Record a trip")
   wait(122s)

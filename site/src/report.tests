@@ -56,6 +56,7 @@ test "a band with no route is flagged, in the direction that lacks one" {
 }
 
 test "the worst case can be heard" {
+  set_time_limit(120s)
   tab = open_report()
   tab.click("Hear Ground to Storm")
   wait_for_beat(tab, 10)

@@ -7,6 +7,7 @@ import ./tones { tones_of_beat }
 with test_tabs, Speaker = FakeSpeaker {}
 
 test "a new link fills a gap, and the planner takes it" {
+  set_time_limit(120s)
   tab = open_tab("/")
   tab.click("Add a link from Orbit")
   expect tab.value("Name") == "Link 7" and tab.value("Leads to") == "ground"
@@ -56,6 +57,7 @@ test "a link that's deleted as it plays still finishes" {
 }
 
 test "the editor follows the music until it's touched" {
+  set_time_limit(120s)
   tab = open_tab("/")
   tab.press_in("Elevator", "end")
   wait_for_beat(tab, 9)

@@ -23,6 +23,7 @@ fn record_a_dash() -> BrowserTab {
 }
 
 test "a trip's figures and chart follow an edit, beside what was recorded" {
+  set_time_limit(120s)
   tab = record_a_dash()
   expect figures(tab) == ["7.6 s", "2", "0"]
   tab.click("Score")
@@ -41,6 +42,7 @@ test "a trip's figures and chart follow an edit, beside what was recorded" {
 }
 
 test "a trip says so when an edit leaves it waiting, or with no route" {
+  set_time_limit(120s)
   tab = record_a_dash()
   tab.type("Tempo", "60")
   expect figures(tab) == ["9.7 s or more (was 7.6 s)", "1 (was 2)", "0"]

@@ -50,3 +50,13 @@ test "links that share an id in a file can be edited apart" {
   tab.click("Thunderclap, to Storm")
   expect tab.value("Name") == "Thunderclap"
 }
+
+test "a saved score that's damaged is reported, and a copy of it is kept" {
+  tab = test_tabs.open_blank_tab()
+  tab.store(:local, "score", "[1")
+  tab.visit("/")
+  expect tab.texts(css(".alert"))
+    == ["The score that was saved here couldn't be read, so this is the example."]
+  tab.click("Exit after beat 1")
+  expect tab.count(css(".alert")) == 0 and tab.stored(:local, "score.unread") == "[1"
+}

@@ -11,6 +11,7 @@ var history = undo.History<Score>.new(max_steps: 200)
 var open_gesture: Text? = none
 
 pub live score = @saved.value
+pub live is_unreadable = @saved.is_unreadable
 pub live can_undo = @history.can_undo()
 pub live can_redo = @history.can_redo()
 

@@ -14,3 +14,8 @@ dl { display: flex; flex-wrap: wrap; gap: 2px 28px; margin: 0; }
 dl div { display: flex; align-items: baseline; gap: 8px; }
 dt, dd { margin: 0; font-weight: 400; }
 dd small { color: var(--ground); font-size: inherit; }
+
+@media (max-width: 760px) {
+  header input { flex-basis: 100%; }
+  .length { margin-right: auto; }
+}

@@ -3,6 +3,7 @@ import widgets/tabs
 import ./editor { Editor }
 import ./library
 import ./report { Report }
+import ./studio
 import ./trips { Trips }
 
 table Bench | label: Str {
@@ -15,6 +16,11 @@ pub view Workbench() {
   var bench = Bench.writing
 
   <div class="work">
+    if studio.is_unreadable {
+      <p class="alert warning" role="alert">
+        "The score that was saved here couldn't be read, so this is the example."
+      </p>
+    }
     <tabs.Tabs
       id="bench"
       aria-label="Workbench"

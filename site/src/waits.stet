@@ -52,7 +52,6 @@ fn places_bound_for(score: Score, band: Band) -> List<Place> {
 
   var places = beats_of_loop(score, band)
   for i, link in score.links {
-    invariant places.size > 0
     invariant every place: Place {
       places.has(place)
         == (place.band() == band

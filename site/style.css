@@ -16,7 +16,7 @@
 }
 
 /* The page is always at night, and the look's gray surfaces are turned to navy to match. */
-:root, .dark {
+:root:has(.dark), .dark {
   --background: #0a0c1c;
   --card: #12162c;
   --popover: #1a1f3b;

@@ -133,6 +133,8 @@ test "the timeline draws the plan, and drops it on a reversal" {
   expect figure(tab, ".linking.band-storm", "x1") == "9.0"
   expect figure(tab, ".linking.band-storm", "y1") == "83.3"
   expect figure(tab, ".linking.band-storm", "y2") == "50.0"
+  expect figure(tab, ".timeline circle:first-of-type", "cx") == "9.0"
+  expect figure(tab, ".timeline circle:first-of-type", "cy") == "83.2"  // The link has just begun.
   points = tab.attribute(css(".timeline polyline"), "points") else ""
   expect points.starts_with("0,859 1,789 2,719 ")
 
@@ -165,4 +167,15 @@ test "the page survives random use" {
   tab = open_tab("/")
   tab.click(each("Score", "Waits", "Trips"))
   tab.run_random_steps(50)
+}
+
+test "the car is drawn on the line between two bands when it's at that height" {
+  tab = open_tab("/")
+  storm = tab.bounding_box(css(".sky.band-storm"))
+  cable = tab.bounding_box("Elevator")
+  tab.point_at("Elevator", 150, storm.y - cable.y)
+  tab.pointer_down()
+  wait(1s)
+  expect tab.attribute("Elevator", "aria-valuenow") is some("599" | "600")
+  expect (tab.attribute(css(".car"), "style") else "").contains("bottom: 66.")
 }

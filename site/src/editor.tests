@@ -103,3 +103,11 @@ test "another tab's edit shows, and can't be undone from this one" {
   other.type("Tempo", "140")
   expect tab.texts(css("#tempo")) == ["140 bpm"] and tab.is_disabled("Undo")
 }
+
+test "the tinted cells are those of each bar's chord" {
+  tab = open_tab("/")
+  tinted = ["G4 on beat 4½", "G4 on beat 5", "A4 on beat 4½", "A4 on beat 5"].map(
+    name => tab.count(css(".in-chord[aria-label='{name}']"))
+  )
+  expect tinted == [1, 0, 0, 1]
+}

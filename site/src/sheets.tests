@@ -107,3 +107,14 @@ test "listening and playing never sound together" {
   wait_for_beat(tab, 5)
   expect Speaker.beats.size == heard + 4 and tab.is_visible("Listen")
 }
+
+test "a link's destination, length and exit all change the route" {
+  tab = open_tab("/")
+  tab.click("Lift-off, to Storm")
+  tab.type("Leads to", "To Orbit")
+  tab.type("Length", "3 beats")
+  tab.type("Leaves from", "After beat 8 only")
+  tab.press_in("Elevator", "end")
+  wait_for_beat(tab, 2)
+  expect detail(tab) == "From the exit after beat 8, by Lift-off. Orbit arrives in 10 beats."
+}

@@ -77,3 +77,15 @@ test "replaying in the middle of a recording saves it first" {
   tab.click("Replay Cold feet")
   expect tab.is_visible("Replay Trip 1") and tab.is_visible("Record a trip")
 }
+
+test "with no edits, a replay moves and sounds just as the recording did" {
+  set_time_limit(120s)
+  tab = record_a_dash()
+  recorded = Speaker.beats.map(beat => beat.0)
+  Speaker.beats = []
+  tab.click("Replay Trip 1")
+  wait(125ms)
+  expect tab.attribute("Elevator", "aria-valuenow") == "180"
+  wait(9900ms)
+  expect recorded.size == 21 and Speaker.beats.map(beat => beat.0) == recorded
+}

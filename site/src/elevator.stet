@@ -15,7 +15,12 @@ pub table Pace | speed: Int {
 
 pub data Car { altitude: Altitude, goal: Altitude, pace: Pace = :cruise }
 
-pub fn band_at(altitude: Altitude) -> Band { Band.all[altitude / band_height] }
+pub fn band_at(altitude: Altitude) -> Band {
+  claim (result == :ground) == (altitude < band_height)
+  claim (result == :orbit) == (altitude >= 2 * band_height)
+
+  Band.all[altitude / band_height]
+}
 
 pub fn middle_of(band: Band) -> Altitude {
   claim band_at(result) == band

@@ -14,7 +14,11 @@ pub const parts_per_beat = 60_000
 pub type Ride { pub readonly count: Int, pub readonly part: Int, pub readonly place: Place }
   claim 0 <= @part < parts_per_beat
 
-pub fn Ride.new(band: Band) -> Ride { Ride { count: 1, part: 0, place: :in_loop(band, 0) } }
+pub fn Ride.new(band: Band) -> Ride {
+  claim result.count == 1 and result.part == 0 and result.place == :in_loop(band, 0)
+
+  Ride { count: 1, part: 0, place: :in_loop(band, 0) }
+}
 
 // Returns true if a new beat began. The score and the target may differ from one tick to the next.
 pub fn Ride.tick(edit self, score: Score, target: Band) -> Bool {
@@ -37,6 +41,13 @@ pub fn Ride.tick(edit self, score: Score, target: Band) -> Bool {
   @count += 1
   @place = planner.next_place(score, @place, target)
   true
+}
+
+// Other claims use this to say that their music moves by `tick`, and so keeps all of its rules.
+pub fn Ride.after_tick(self, score: Score, target: Band) -> Ride {
+  var next = copy self
+  _ = next.tick(score, target)
+  next
 }
 
 // How much of the present beat has gone, from 0 to 1.

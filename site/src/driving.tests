@@ -1,5 +1,7 @@
 // Helpers for the page tests.
-import test_tabs { BrowserTab, css, wait }
+import json
+import test_tabs { BrowserTab, css, open_blank_tab, wait }
+import ./score { Score }
 import ./speaker { Speaker }
 import ./tones { Tone }
 
@@ -15,6 +17,13 @@ pub fn beat_count(tab: BrowserTab) -> Int {
 pub fn figure(tab: BrowserTab, selector: Str, attribute: Str) -> Text {
   text = tab.attribute(css(selector), attribute) else panic("the drawing has that attribute")
   (text.replace("%", "").to_float() else panic("it's a number")).to_fixed(1)
+}
+
+pub fn open_with(score: Score) -> BrowserTab {
+  tab = open_blank_tab()
+  tab.store(:local, "score", json.encode(score))
+  tab.visit("/")
+  tab
 }
 
 pub fn wait_for_beat(tab: BrowserTab, count: Int) {

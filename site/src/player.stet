@@ -1,8 +1,9 @@
 // The elevator and the music, as they are right now.
 import ./elevator { Altitude, Pace }
 import ./events { Entry }
-import ./journey { Frame, Journey }
+import ./journey { Frame }
 import ./library
+import ./performance { Performance, Program, Replay }
 import ./ride
 import ./score { Band }
 import ./speaker { Speaker }
@@ -20,20 +21,14 @@ const longest_catch_up = 200ms
 
 pub type Transport = unstarted | playing | paused
 
-// A replay has an id if it's of a saved trip.
-pub data Replay { id: Int? = none, name: Text, altitudes: List<Altitude> }
-
-// A recording and a replay each begin a new journey, from the top of a loop, so that they match.
-pub type Program = driving | recording | replaying(Replay)
-
 pub var transport = Transport.unstarted
 pub var program = Program.driving
-
-// This program is waiting for a beat on which it wouldn't cut a link short.
-pub var cued: Program? = none
-
 pub var car = elevator.parked_at(start_altitude)
-pub var journey = Journey(studio.score, start_altitude)
+
+var performance = Performance(studio.score, start_altitude)
+
+pub live journey = @performance.journey
+pub live cued = @performance.cued
 
 // Only the latest frames and entries are kept, since a journey can go on for hours.
 pub var recent_frames: List<Frame> = [@journey.frame]
@@ -50,7 +45,7 @@ pub live target = elevator.band_at(@car.altitude)
 pub live place = @journey.music.place
 
 pub fn play() {
-  if @transport == :unstarted { begin(:driving) }
+  if @transport == :unstarted { cue(:driving) }
   @transport = :playing
 }
 
@@ -86,20 +81,19 @@ pub fn replay(wanted: Replay) { cue(:replaying(wanted)) }
 pub fn end_program() {
   if @program is :recording { library.keep(@recorded_frames) }
   @program = :driving
-  @cued = none
+  @performance.cancel_cue()
 }
 
 fn cue(next: Program) {
   end_program()
-  if @is_playing or @place is :in_link(_, _) { @cued = next } else { begin(next) }
+  if @performance.cue(next, studio.score, @car.altitude, @is_playing) { take_up(next) }
   @transport = :playing
 }
 
-fn begin(next: Program) {
-  if next is :replaying(replayed) { @car = elevator.parked_at(replayed.altitudes[0]) }
+// Brings the rest of the page into line with a program that has just begun.
+fn take_up(next: Program) {
+  if next is :replaying(_) { @car = elevator.parked_at(@journey.frame.altitude) }
   @program = next
-  @cued = none
-  @journey = Journey(studio.score, @car.altitude)
   @recent_frames = [@journey.frame]
   @recorded_frames = [@journey.frame]
   @log = []
@@ -124,13 +118,8 @@ fn tick() {
   before = @journey.frame
   if @program is :replaying(replayed) { follow(replayed, before.tick + 1) }
   @ticks += 1
-  @journey.advance(studio.score, @car.altitude)
-  if @journey.frame.onset != :nothing {
-    is_mid_link = @place is :in_link(_, beat) and beat > 0
-    if @cued is some(next) and not is_mid_link { return begin(next) }
-    sound_beat()
-  }
-
+  if @performance.tick(studio.score, @car.altitude) is some(begun) { return take_up(begun) }
+  if @journey.frame.onset != :nothing { sound_beat() }
   remember(before, @journey.frame)
 }
 

@@ -1,7 +1,10 @@
 import json
-import test_tabs { BrowserTab, css, open_tab, wait }
-import ./driving { FakeSpeaker, beat_count, headline, wait_for_beat }
+import test_tabs { BrowserTab, becomes_true, css, open_tab, wait }
+import ./driving { FakeSpeaker, beat_count, headline, open_with, wait_for_beat }
+import ./score { Band, Link, Score }
+import ./sketches { silent_loop }
 import ./starter { starter_score }
+import ./tones { tones_of_beat }
 import ./trip { Trip }
 
 with test_tabs, Speaker = FakeSpeaker {}
@@ -48,6 +51,42 @@ test "a recording waits for a link to finish, even from a pause" {
   wait(600ms)
   expect beat_count(tab) == 1 and headline(tab) == "Orbit is playing"
   expect Speaker.beats.size == 9
+}
+
+test "all of a long link is heard before a recording or a replay, and then its first beat" {
+  set_time_limit(120s)
+  (beat, is_paused) = each((0, false), (4, true), (6, false), (7, false), (7, true))
+  (button, first_loop) = each(("Record a trip", :orbit), ("Replay Cold feet", Band.ground))
+  slingshot = starter_score.links[2]
+  score = Score {
+    ..starter_score,
+    tempo: 180,
+    ground: silent_loop(2, [1]),
+    links: [Link { ..slingshot, only_exit: none }],
+  }
+
+  tab = open_with(score)
+  tab.click("Trips")
+  tab.press_in("Elevator", "end")
+  wait_for_beat(tab, 3 + beat)
+  if is_paused { tab.click("Pause") }
+  tab.click(button)
+  expect becomes_true(4s, () => Speaker.beats.size == 11)
+  expect Speaker.beats[2..].map(heard => heard.0)
+    == List.filled_by(8, i => tones_of_beat(slingshot.phrase, i, 180))
+      + [tones_of_beat(score.loop_of(first_loop).phrase, 0, 180)]
+  expect beat_count(tab) == 1 and Speaker.beats[10].1 - Speaker.beats[9].1 > 0.333
+}
+
+test "a replay that's called off while it waits for a link never begins" {
+  tab = open_tab("/")
+  tab.click("Trips")
+  tab.press_in("Elevator", "end")
+  wait_for_beat(tab, 7)
+  tab.click("Replay Cold feet")
+  tab.click("Stop the replay")
+  wait(1800ms)
+  expect beat_count(tab) == 10 and program_line(tab).is_empty()
 }
 
 test "a recording that's stopped before it begins saves nothing" {

@@ -2,7 +2,8 @@
 import fields
 import icons { Icon }
 import extra/data_table
-import ./player { Replay }
+import ./performance { Replay }
+import ./player
 import ./rehearsal
 import ./ride
 import ./score { Band, Score }

@@ -29,6 +29,14 @@ pub fn next_place(score: Score, place: Place, target: Band) -> Place {
   claim if place.is_in(target) { result.is_in(target) }
   claim if wait_for(score, place, target) is none { result == place.carry_on(score) }
 
+  // It leaves only when staying would be later, and then by the first link that's as soon as any.
+  claim if place is :in_loop(band, beat) and result is :in_link(chosen, _) {
+    wait_for(score, place, target) is some(beats)
+      and beats > 0
+      and wait_for(score, place.carry_on(score), target) != beats - 1
+      and score.links.first_where(link => is_on_time(score, band, beat, link, target)) == chosen
+  }
+
   staying = place.carry_on(score)
   :in_loop(band, beat) = place else return staying
   beats = wait_for(score, place, target) else return staying
@@ -42,6 +50,14 @@ pub fn next_place(score: Score, place: Place, target: Band) -> Place {
   }
 
   staying
+}
+
+// Whether this link can leave after that beat, and loses no time on the way to the target.
+spec fn is_on_time(score: Score, band: Band, beat: Beat, link: Link, target: Band) -> Bool {
+  link.from == band
+    and score.can_leave(link, beat)
+    and wait_for(score, :in_loop(band, beat), target) is some(beats)
+    and wait_for(score, :in_link(link, 0), target) == beats - 1
 }
 
 // The places from this beat up to the first in the target's loop.
@@ -75,6 +91,35 @@ pub proof fn nothing_arrives_sooner(score: Score, places: [Place], target: Band)
   if places.size > 1 {
     nothing_arrives_sooner(score, places[1..], target)
     one_beat_gains_at_most_one(score, places[0], places[1], target)
+  }
+}
+
+// If a link is the best way to somewhere, then it's the best way to the band that it lands in.
+pub proof fn is_chosen_for_its_own_band(score: Score, exit: Beat, link: Link, target: Band) {
+  require next_place(score, :in_loop(link.from, exit), target) == :in_link(link, 0)
+  claim next_place(score, :in_loop(link.from, exit), link.to) == :in_link(link, 0)
+
+  place = Place.in_loop(link.from, exit)
+  one_beat_gains_at_most_one(score, place, :in_link(link, 0), link.to)
+  next = next_place(score, place, link.to)
+  by_way_of(score, next, link.to, target)
+  one_beat_gains_at_most_one(score, place, next, target)
+  by_way_of(score, :in_link(link, 0), link.to, target)
+}
+
+// A band is never further off than it would be by way of the top of another loop.
+proof fn by_way_of(score: Score, place: Place, stop: Band, target: Band) {
+  require not place.is_in(stop) or place.beat() == 0
+  decreases wait_for(score, place, stop) else 0
+  claim if plus(wait_for(score, place, stop), wait_for(score, :in_loop(stop, 0), target))
+      is some(both) {
+    wait_for(score, place, target) is some(beats) and beats <= both
+  }
+
+  if wait_for(score, place, stop) is some(beats) and beats > 0 {
+    next = next_place(score, place, stop)
+    by_way_of(score, next, stop, target)
+    one_beat_gains_at_most_one(score, place, next, target)
   }
 }
 

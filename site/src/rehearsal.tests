@@ -11,7 +11,8 @@ fn measured_seconds(score: Score, altitudes: [Altitude]) -> F64 {
 fn expect_worst_trip_to_match(score: Score, from: Band, to: Band) {
   worst = waits.longest_wait(score, from, to) else return
   reported = F64(worst.beats) * ride.beat_seconds(score.tempo)
-  expect reported - 0.1 < measured_seconds(score, worst_trip(score, worst, to)) <= reported
+  altitudes = worst_trip(score, from, to) else panic("there's a route")
+  expect reported - 0.1 < measured_seconds(score, altitudes) <= reported
 }
 
 test "each worst trip of the starter score waits as long as the report says" {

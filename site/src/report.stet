@@ -91,10 +91,10 @@ view Cell(change: Change, field: Str) {
     </span>
     ("moment", some(found)) => <span class="moment">{moment(found)}</span>
     ("by_beat", some(_)) => <Bars change={change}/>
-    ("hear", some(found)) => <button
+    ("hear", some(_)) => <button
       class="small"
       aria-label="Hear {change.name}"
-      on.click={hear(change, found)}
+      on.click={hear(change)}
     >
       <Icon name={icons.play}/>
       "Hear it"
@@ -110,8 +110,8 @@ fn moment(worst: Worst) -> Text {
   }
 }
 
-fn hear(change: Change, worst: Worst) {
-  altitudes = rehearsal.worst_trip(studio.score, worst, change.to)
+fn hear(change: Change) {
+  altitudes = rehearsal.worst_trip(studio.score, change.from, change.to) else return
   player.replay(Replay { name: "the worst case of {change.name}", altitudes })
 }
 

@@ -2,6 +2,7 @@
 import ./phrase { Beat }
 import ./place { Place }
 import ./planner { next_place, wait_for }
+import ./ride { Ride }
 import ./score { Band, Link, Score }
 
 // The wait is longest if the elevator crosses into the new band just as this place begins.
@@ -42,6 +43,12 @@ spec fn can_be_heard(score: Score, place: Place) -> Bool {
       and score.links.has(link)
       and exit_that_takes(score, link) is not none
   }
+}
+
+// However the elevator moves, the music plays nothing else. So the report leaves out no wait.
+pub proof fn nothing_else_is_heard(score: Score, place: Place, target: Band) {
+  claim can_be_heard(score, Ride(target).place)
+  claim if can_be_heard(score, place) { can_be_heard(score, next_place(score, place, target)) }
 }
 
 fn places_bound_for(score: Score, band: Band) -> List<Place> {
@@ -112,6 +119,21 @@ pub fn exit_that_takes(score: Score, link: Link) -> Beat? {
   claim (result is not none) == any exit in 0..score.loop_of(link.from).phrase.beats {
     any target: Band {
       next_place(score, :in_loop(link.from, exit), target) == :in_link(link, 0)
+    }
+  }
+
+  claim if result is some(exit) {
+    exit < score.loop_of(link.from).phrase.beats
+      and next_place(score, :in_loop(link.from, exit), link.to) == :in_link(link, 0)
+  } by {
+    if result is some(exit) {
+      prove every target: Band {
+        if next_place(score, :in_loop(link.from, exit), target) == :in_link(link, 0) {
+          next_place(score, :in_loop(link.from, exit), link.to) == :in_link(link, 0)
+        }
+      } by {
+        planner.is_chosen_for_its_own_band(score, exit, link, target)
+      }
     }
   }
 

@@ -1,22 +1,11 @@
-import json
-import math { tau }
-import test_tabs { becomes_true, open_blank_tab }
+import test_tabs
+import ./listening { clip, download_trip }
 import ./phrase { Note }
-import ./sketches { silent_link, silent_loop, stays, steady_score }
-import ./trip
+import ./sketches { silent_link, silent_loop, steady_score }
 
-// How much of a pitch there is in the left channel, for a tenth of a second from the start of a
-// beat.
+// How much of a pitch there is, for a tenth of a second from the start of a beat.
 fn strength(file: [u8], beat: Int, hertz: F64) -> F64 {
-  var sine = 0.0, cosine = 0.0
-  for i in 0..4410 {
-    bits = file.le16(44 + (beat * 22_050 + i) * 4) else panic("the file is long enough")
-    angle = tau * hertz * F64(i) / 44_100.0
-    sine += F64(i16.wrap(bits)) * angle.sin()
-    cosine += F64(i16.wrap(bits)) * angle.cos()
-  }
-
-  (sine * sine + cosine * cosine).sqrt() / 4410.0
+  listening.strength(clip(file, F64(beat) * 0.5, 0.1), hertz)
 }
 
 test "a trip's file has each section's note on its beat, and finishes its last link"
@@ -31,20 +20,11 @@ test "a trip's file has each section's note on its beat, and finishes its last l
 
   score.links[0].phrase.notes = [Note { step: 0, sound: :melody(:a5) }]
   score.storm.phrase.notes = [Note { step: 0, sound: :melody(:d5) }]
-  frames = journey.follow(score, stays([(:ground, 5), (:storm, 128)]))
-  saved = trip.trip_of(1, "Hop", frames) else panic("it's a valid trip")
-
-  tab = open_blank_tab()
-  tab.store(:local, "score", json.encode(score))
-  tab.store(:local, "trips", json.encode([saved]))
-  tab.visit("/")
-  tab.click("Trips")
-  tab.click("Download Hop as sound")
-  expect becomes_true(60s, () => tab.downloads().size == 1)
+  saved = download_trip(score, [(:ground, 5), (:storm, 128)])
 
   // There are 13 beats of the ground, 2 of the link and 1 of the storm, and then a 4-second tail.
-  file = tab.downloads()[0].body
-  expect tab.downloads()[0].name == "Hop.wav" and file.size == 44 + 12 * 44_100 * 4
+  file = saved.body
+  expect saved.name == "Hop.wav" and file.size == 44 + 12 * 44_100 * 4
   expect strength(file, 13, 880.0) > 20.0 * strength(file, 12, 880.0)
   expect strength(file, 15, 587.3) > 20.0 * strength(file, 14, 587.3)
 }

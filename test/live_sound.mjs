@@ -99,3 +99,22 @@ test("the volume starts as it was saved, and follows the slider down to silence"
   assert.equal(hits.length, 3);
   assert.equal((hits[2].level / hits[1].level).toFixed(1), "4.0");
 });
+
+// The fourth beat is due at 1,000 ms, so these stalls begin well before it, just before it and after.
+for (const stall of [40, 130, 190, 240, 400, 3000]) {
+  test(`after a stall of ${stall} ms, the music goes on late, and drops or rushes no beat`, async () => {
+    for (const start of [880, 995, 1080]) {
+      const { hits, gaps, beatCount } = await hear({ score: scoreOf(180) }, async (bench, start, stall) => {
+        await bench.click("Play");
+        await bench.wait(start);
+        bench.stall(stall);
+        await bench.wait(2000);
+      }, start, stall);
+      const delays = gaps.map((gap) => gap - 60_000 / 180).filter((delay) => !isNear(delay, 0));
+      const report = `from ${start} ms, the gaps are ${gaps}`;
+      assert.ok(hits.length === beatCount && beatCount >= 9, report);
+      assert.ok(delays.length <= 1 && delays.every((delay) => delay > 0 && delay < stall + 50), report);
+      assert.ok(stall > 50 || delays.length === 0, report);
+    }
+  });
+}

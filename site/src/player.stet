@@ -8,16 +8,13 @@ import ./ride
 import ./score { Band }
 import ./speaker { Speaker }
 import ./studio
+import ./timing
 import ./tones
 import ./trip { Trip }
 
-const tick_length = Duration.from_ms(ride.tick_ms)
 const start_altitude = 40
 const frames_kept = 200
 const entries_kept = 3
-
-// After a longer stall than this, the music carries on late and doesn't rush to catch up.
-const longest_catch_up = 200ms
 
 pub type Transport = unstarted | playing | paused
 
@@ -106,9 +103,9 @@ task keep_time {
 
   var due = Clock.monotonic()
   loop {
-    due = due + tick_length
+    due = due + timing.tick_length
     await sleep(max(due - Clock.monotonic(), 0ms))
-    if Clock.monotonic() - due > longest_catch_up { due = Clock.monotonic() }
+    due = due + timing.time_lost(Clock.monotonic() - due)
     @car.tick()
     if @is_playing { tick() }
   }

@@ -1,6 +1,7 @@
 // Plays tones aloud. It's a port, so that a test can listen in.
 import browser
 import ./synth { Synth }
+import ./timing
 import ./tones { Tone }
 
 pub port Speaker {
@@ -10,10 +11,6 @@ pub port Speaker {
   play_now(tones: List<Tone>)
   set_volume(level: F64)
 }
-
-// Beats are heard this many seconds late, which leaves room for a timer that's late too.
-const usual_delay = 0.1
-const longest_delay = 0.25
 
 data Output { context: AudioContext, volume: GainNode, synth: Synth }
 
@@ -38,10 +35,7 @@ pub BrowserSpeaker is Speaker {
 
 fn schedule(tones: [Tone], time: F64) {
   open = wake() else return
-  now = open.context.current_time
-
-  // The two clocks part after a pause or a stall.
-  if not (now < time + @offset < now + longest_delay) { @offset = now + usual_delay - time }
+  @offset = timing.offset_for(@offset, time, open.context.current_time)
   open.synth.play(tones, time + @offset)
 }
 

@@ -118,3 +118,19 @@ for (const stall of [40, 130, 190, 240, 400, 3000]) {
     }
   });
 }
+
+// A phone allows no sound during a first drag, until the finger is lifted.
+test("beats that pass before sound is allowed aren't all heard at once afterward", async () => {
+  const { hits, gaps } = await hear({ score: scoreOf(112) }, async (bench) => {
+    bench.isSoundAllowed = false;
+    await bench.click("Play");
+    await bench.wait(3000);
+    bench.isSoundAllowed = true;
+    await bench.wait(2000);
+  });
+  assert.equal(hits.length, 4, JSON.stringify(hits));
+  assert.ok(hits[0].level < 1.2 * hits[1].level, JSON.stringify(hits));
+
+  // The first is heard at whatever moment the sound is allowed.
+  assertEven(gaps.slice(1), 60_000 / 112);
+});

@@ -16,6 +16,7 @@ data Output { context: AudioContext, volume: GainNode, synth: Synth }
 
 var output: Output? = none
 var loudness = 1.0
+var is_beat_waiting = false
 
 // This turns the caller's times into the audio clock's.
 var offset = 0.0
@@ -35,6 +36,12 @@ pub BrowserSpeaker is Speaker {
 
 fn schedule(tones: [Tone], time: F64) {
   open = wake() else return
+
+  // The audio clock stands still until the browser allows sound. If more than one beat waited for
+  // that, they would all be heard at once.
+  is_held = open.context.state != :running
+  if is_held and @is_beat_waiting { return }
+  @is_beat_waiting = is_held
   @offset = timing.offset_for(@offset, time, open.context.current_time)
   open.synth.play(tones, time + @offset)
 }

@@ -27,7 +27,10 @@ export function installBench(stored) {
     }
     get state() { return startedAt === null ? "suspended" : "running"; }
     get currentTime() { return startedAt === null ? 0 : (now - startedAt) / 1000; }
-    async resume() { startedAt ??= now; }
+    async resume() {
+      await null; // A device's state never changes during the call.
+      if (bench.isSoundAllowed) startedAt ??= now;
+    }
   };
 
   const settle = () => scheduler.postTask(() => {}, { priority: "background" });
@@ -45,6 +48,7 @@ export function installBench(stored) {
   window.bench = {
     // Timers fire up to this many milliseconds late, by a different amount each time.
     jitter: 0,
+    isSoundAllowed: true,
 
     async wait(ms) {
       const end = now + ms;

@@ -98,6 +98,17 @@ test "the speaker gets every beat of the route, evenly spaced" {
   }
 }
 
+test "a new tempo takes over partway through a beat, and the count goes on" {
+  tab = open_tab("/")
+  tab.type("Tempo", "60")
+  tab.click("Play")
+  wait(1525ms)
+  tab.type("Tempo", "150")
+  wait_for_beat(tab, 5)
+  expect Speaker.beats.map(beat => beat.1.to_fixed(3))
+    == ["0.000", "1.000", "1.700", "2.100", "2.500"]
+}
+
 test "the volume reaches the speaker, and is remembered" {
   tab = open_tab("/")
   tab.type("Volume", "50")

@@ -22,18 +22,19 @@ pub fn download_trip(score: Score, stops: [(Band, Int)]) -> TestFile {
   tab.downloads()[0]
 }
 
-// A piece of the left channel, in seconds. It's faded in and out, so that one pitch doesn't smear
+// A piece of one channel, in seconds. It's faded in and out, so that one pitch doesn't smear
 // over its neighbors.
-pub fn clip(file: [u8], start: F64, length: F64) -> List<F64> {
+pub fn clip(file: [u8], start: F64, length: F64, channel: Int = 0) -> List<F64> {
   first = (start * sample_rate).to_int() else panic("the start is a number")
   size = (length * sample_rate).to_int() else panic("the length is a number")
   List.filled_by(size, i => {
-    bits = file.le16(44 + (first + i) * 4) else panic("the file is long enough")
+    bits = file.le16(44 + (first + i) * 4 + channel * 2) else panic("the file is long enough")
     F64(i16.wrap(bits)) * (1.0 - (tau * F64(i) / F64(size)).cos())
   })
 }
 
-// The height of the wave of this frequency, by Goertzel's method. A file's loudest sample is 30,000.
+// The height of the wave of this frequency, by Goertzel's method. A file's loudest sample is
+// 30,000.
 pub fn strength(samples: [F64], hertz: F64) -> F64 {
   turn = 2.0 * (tau * hertz / sample_rate).cos()
   var last = 0.0, earlier = 0.0

@@ -4,8 +4,8 @@ import ./phrase { Note }
 import ./sketches { silent_link, silent_loop, steady_score }
 
 // How much of a pitch there is, for a tenth of a second from the start of a beat.
-fn strength(file: [u8], beat: Int, hertz: F64) -> F64 {
-  listening.strength(clip(file, F64(beat) * 0.5, 0.1), hertz)
+fn strength(file: [u8], channel: Int, beat: Int, hertz: F64) -> F64 {
+  listening.strength(clip(file, F64(beat) * 0.5, 0.1, channel: channel), hertz)
 }
 
 test "a trip's file has each section's note on its beat, and finishes its last link"
@@ -25,8 +25,10 @@ test "a trip's file has each section's note on its beat, and finishes its last l
   // There are 13 beats of the ground, 2 of the link and 1 of the storm, and then a 4-second tail.
   file = saved.body
   expect saved.name == "Hop.wav" and file.size == 44 + 12 * 44_100 * 4
-  expect strength(file, 13, 880.0) > 20.0 * strength(file, 12, 880.0)
-  expect strength(file, 15, 587.3) > 20.0 * strength(file, 14, 587.3)
+  for channel in 0..2 {
+    expect strength(file, channel, 13, 880.0) > 20.0 * strength(file, channel, 12, 880.0)
+    expect strength(file, channel, 15, 587.3) > 20.0 * strength(file, channel, 14, 587.3)
+  }
 }
 
 test "the real speaker plays without an error" with test_tabs {

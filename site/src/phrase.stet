@@ -58,6 +58,15 @@ pub table Voice | label: Str {
   flute         | "Flute"
 }
 
+// Every pitch of the melody and every note of a chord is in C major.
+claim every pitch: Pitch { is_in_key(pitch.midi) }
+
+claim every chord: Chord {
+  every interval in chord.intervals() { is_in_key(chord.root + interval) }
+}
+
+spec fn is_in_key(midi: Int) -> Bool { midi % 12 is 0 | 2 | 4 | 5 | 7 | 9 | 11 }
+
 pub type Sound = melody(Pitch) | bass(Bass) | drum(Drum)
 
 pub data Note { step: Step, sound: Sound }

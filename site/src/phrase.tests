@@ -18,3 +18,20 @@ test "setting a note twice leaves one, and clearing it leaves the rest" {
   phrase.set_note(note, false)
   expect phrase == starter_score.orbit.phrase
 }
+
+// A letter's semitones above C. MIDI's C4 is 60.
+fn semitones_of(label: Str) -> Int {
+  "C.D.EF.G.A.B".bytes.find(label[0]) else panic("it's a note")
+}
+
+test "each pitch and chord is the one that its label names" {
+  for pitch in Pitch.all {
+    octave = pitch.label[1..].to_int() else panic("the label ends with an octave")
+    expect pitch.midi == 12 * (octave + 1) + semitones_of(pitch.label)
+  }
+
+  for chord in Chord.all {
+    expect chord.root % 12 == semitones_of(chord.label)
+    expect chord.intervals() == if chord.label.ends_with("m") { [0, 3, 7] } else { [0, 4, 7] }
+  }
+}

@@ -56,6 +56,24 @@ test "a link that's deleted as it plays still finishes" {
   expect tab.is_visible("Lift-off, to Storm")
 }
 
+test "a link that's rewritten as it plays, and held by Listen, is heard to its end as it was" {
+  set_time_limit(120s)
+  tab = open_tab("/")
+  tab.press_in("Elevator", "end")
+  wait_for_beat(tab, 6)
+  tab.type("Length", "1 beat")
+  tab.type("Voice", "Bell")
+  tab.type("Leads to", "To Orbit")
+  tab.click("Listen")
+  wait(1s)
+  Speaker.beats = []
+  tab.click("Play")
+  wait_for_beat(tab, 9)
+  expect Speaker.beats.map(beat => beat.0)
+    == [2, 3].map(beat => tones_of_beat(starter_score.links[0].phrase, beat, 112))
+      + [tones_of_beat(starter_score.storm.phrase, 0, 112)]
+}
+
 test "the editor follows the music until it's touched" {
   set_time_limit(120s)
   tab = open_tab("/")

@@ -148,6 +148,16 @@ pub fn exit_that_takes(score: Score, link: Link) -> Beat? {
 
 // The wait from each beat of a loop. It's empty if there's no route.
 pub fn waits_by_beat(score: Score, from: Band, to: Band) -> List<Int> {
+  spec length = score.loop_of(from).phrase.beats
+  claim result.size
+    == if any beat in 0..length { wait_for(score, :in_loop(from, beat), to) is none } {
+      0
+    } else {
+      length
+    }
+
+  claim every beat, wait in result { wait_for(score, :in_loop(from, beat), to) == wait }
+
   var waits = List<Int>()
   for beat in 0..score.loop_of(from).phrase.beats {
     waits.push(wait_for(score, :in_loop(from, beat), to) else return [])

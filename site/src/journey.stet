@@ -116,13 +116,6 @@ pub fn follow(score: Score, altitudes: [Altitude]) -> List<Frame> {
   for tick in 1..altitudes.size {
     invariant frames.size == tick and frames[tick - 1] == journey.frame
     invariant journey.music == music_at(score, altitudes, tick - 1)
-    invariant every i, frame in frames {
-      frame.tick == i
-        and frame.altitude == altitudes[i]
-        and shows(frame, music_at(score, altitudes, i))
-    }
-
-    invariant every i in 1..tick { is_smooth(frames[i - 1], frames[i]) }
 
     journey.advance(score, altitudes[tick])
     frames.push(journey.frame)

@@ -1,8 +1,8 @@
 // The music that's being played, and the one way to start it afresh.
 import ./elevator { Altitude, band_at }
 import ./journey { Journey }
-import ./ride { Ride }
-import ./score { Score }
+import ./ride { Ride, parts_per_beat, tick_ms }
+import ./score { Score, max_tempo }
 
 // A replay has an id if it's of a saved trip.
 pub data Replay { id: Int? = none, name: Text, altitudes: List<Altitude> where it.size > 0 }
@@ -14,15 +14,20 @@ pub type Program = driving | recording | replaying(Replay)
 pub type Performance { pub readonly journey: Journey, pub readonly cued: Program? }
   claim every pub method { lets_link_finish(old @journey.music, @journey.music) }
 
-// A link that's playing stays on its beat or goes on to the next, until its last.
+// A link that's playing stays on its beat until that has at most a tick left. Then it goes on to
+// its next beat, or if there's none, to the top of a loop.
 spec fn lets_link_finish(before: Ride, after: Ride) -> Bool {
   :in_link(link, beat) = before.place else return true
   if after.place == before.place {
     return after.count == before.count and after.part >= before.part
   }
 
-  after.place is :in_link(same, next) and same == link and next == beat + 1
-    or beat + 1 >= link.phrase.beats and after.place is :in_loop(_, 0)
+  before.part + max_tempo * tick_ms >= parts_per_beat
+    and if beat + 1 < link.phrase.beats {
+      after.place is :in_link(same, next) and same == link and next == beat + 1
+    } else {
+      after.place is :in_loop(_, 0)
+    }
 }
 
 pub fn Performance.new(score: Score, altitude: Altitude) -> Performance {

@@ -7,10 +7,10 @@ synthesizes all its own sound.
 
 It's written in Stet, whose pages are experimental. It has been tried only in Chromium.
 
-    stet run --watch    # serves it at http://127.0.0.1:8080
-    stet prove          # proves the claims
-    stet test           # runs the tests, some of which need Chromium
-    stet release        # writes the site to site/dist
+    stet run --watch       # serves it at http://127.0.0.1:8080
+    stet prove             # proves the claims
+    stet test --scripts    # runs the tests, some of which need Chromium and node
+    stet release           # writes the site to site/dist
 
 ## Using it
 
@@ -32,23 +32,40 @@ These are proved for every score, and for any moves and edits between one tick a
 |-|-|
 | A loop is left only at a marked exit, by a link that's allowed there. | `may_follow` in place.stet, kept by `Ride.tick` |
 | A link that has begun plays every beat and lands at the top of its loop, even if it's edited or deleted meanwhile. | The same |
-| The beat count never skips, and a change of section neither gains nor loses time. | `Ride.tick` |
+| Record and Replay never cut a link short. While the music plays, they begin on the first beat that isn't owed to a link. | `lets_link_finish`, kept by every public method of `Performance`, and `Performance.tick`. A claim in app.stet stops the page from making a second `Performance` |
+| The beat count never skips, and a change of section neither gains nor loses time. Only Record and Replay set it back to 1. | `Ride.tick`, and the methods of `Performance` |
 | Each beat brings the music a beat nearer to the elevator's band, if there's a route. No way of playing the score, as it then stands, would get there sooner. | `next_place`, `nothing_arrives_sooner` |
+| On a tie the music stays in its loop, or else takes the first of the links that tie. | `next_place` |
 | The music never leaves the loop of the elevator's band, so turning back before the exit cancels a change. | `next_place` |
 | A band is found to have no route only when it has none, and always then. | `cut_off_from`, `route`, `nothing_arrives_sooner` |
+| The live music moves only by those rules, and each frame of it has the true beat count and section. | `Performance.tick`, `Journey.advance`, `is_smooth` |
 
-For a score that isn't being edited, the longest wait between two bands is proved to be exact, in
-beats: no wait from the first band's loop, or from a link that's chosen on the way into it, is
-longer, and one of them is that long (`longest_wait`).
+These are proved for any score that isn't being edited.
 
-The proofs are about the files of rules. The rest is only tested:
+| Rule | Claims |
+|-|-|
+| The longest wait between two bands is exact, in beats. No wait from the first band's loop, or from a link that's chosen on the way into it, is longer, and one of them is that long. The music plays nothing that the report leaves out. | `longest_wait`, `nothing_else_is_heard` |
+| The wait from each beat of a loop is exact too. | `waits_by_beat` |
+| The frames from which a trip's chart and figures are made keep the rules above, for any drive. | `follow` |
+| The beats that are chosen for a trip's WAV file are those same beats, and then only the rest of an unfinished link and its landing. | `places_played` |
+| Making a worst-case trip never runs forever, and gives one just when the report has a wait. | `worst_trip` |
+| Every melody note and chord is in C major. | phrase.stet |
 
-- that the page gives those rules the right score and band, and sends each beat to the speaker;
-- the words, charts and figures that it shows, including waits in seconds;
-- that a replay matches its recording, and waits for a link to finish before it starts;
-- editing, undo, saving, files, and the notes in a WAV file.
+The proofs are about the files of rules. They stop at which beat of which phrase is played, and they
+say nothing of a call that panics, as one would if the beat count overflowed. The rest is only tested:
 
-No test listens to the live sound. Its timing was measured by hand in Chromium.
+- that the page gives those rules the right score and band, ticks on time, and sends each beat to
+  the speaker;
+- the words, charts and figures that it shows, including the plan ahead and waits in seconds;
+- that a replay matches its recording, and that a worst-case trip waits as long as the report says;
+- the sound of each voice, the bass, the pad and the drums, which are measured in a WAV file for
+  their pitch and their moment (synth.tests);
+- that the live sound reaches the audio device, evenly and at the chosen volume, and that a stall
+  drops or rushes no beat (test/live_sound.mjs, timing.tests);
+- editing, undo, saving and files.
+
+The live sound is tested on the built page in Chromium, with a simulated clock and a device that
+renders to memory. No test uses a real sound card, or judges the mix.
 
 ## Where the brief was silent
 
@@ -59,22 +76,23 @@ No test listens to the live sound. Its timing was measured by hand in Chromium.
   loop. If a link is playing, it finishes first. Pause and Listen hold the music where it is, even in
   a link, and Play goes on from there.
 - A trip is kept in seconds, as a game's action would be, so a new tempo can change its route.
-- If the browser stalls, the music goes on late and drops no beat. Sound is scheduled about a tenth
-  of a second after the beat is decided.
+- If the browser stalls, the music goes on late and drops or rushes no beat. Sound is scheduled
+  about a tenth of a second after the beat is decided, or up to four tenths once there's been a stall.
+- Until the browser allows sound, the music goes on unheard. Only one of those beats is played late.
 - A phrase has up to 16 beats, all in one key. A score has up to 18 links, and a trip lasts up to two
   minutes.
 
 ## The code
 
-It's all in site/src.
+It's all in site/src, apart from the test of the live sound, which is in test.
 
 | Job | Files |
 |-|-|
 | The score | phrase, score, edits, starter |
-| The rules | place, planner, ride, waits, elevator |
+| The rules | place, planner, ride, performance, waits, elevator |
 | What a journey did | journey, events, stretches, trip, samples, rehearsal, status |
 | State | studio, player, library, selection, audition, files |
-| Sound | tones, synth, speaker, mixdown, wav |
+| Sound | tones, synth, timing, speaker, mixdown, wav |
 | Views | app, masthead, menu, keys, shaft, scenery, conductor, timeline, chart, workbench, editor, sheets, roll, report, trips |
 
 The page uses Stet's look, data table, tabs, menus, dialog, toasts, tooltips, shortcuts, uploads,

@@ -33,7 +33,7 @@ These are proved for every score, and for any moves and edits between one tick a
 | A loop is left only at a marked exit, by a link that's allowed there. | `may_follow` in place.stet, kept by `Ride.tick` |
 | A link that has begun plays every beat and lands at the top of its loop, even if it's edited or deleted meanwhile. | The same |
 | Record and Replay never cut a link short. While the music plays, they begin on the first beat that isn't owed to a link. | `lets_link_finish`, kept by every public method of `Performance`, and `Performance.tick`. A claim in app.stet stops the page from making a second `Performance` |
-| The beat count never skips, and a change of section neither gains nor loses time. Only Record and Replay set it back to 1. | `Ride.tick`, and the methods of `Performance` |
+| The beat count never skips, and a change of section neither gains nor loses time. Only the start of a new performance sets it back to 1. | `Ride.tick`, and the methods of `Performance` |
 | Each beat brings the music a beat nearer to the elevator's band, if there's a route. No way of playing the score, as it then stands, would get there sooner. | `next_place`, `nothing_arrives_sooner` |
 | On a tie the music stays in its loop, or else takes the first of the links that tie. | `next_place` |
 | The music never leaves the loop of the elevator's band, so turning back before the exit cancels a change. | `next_place` |

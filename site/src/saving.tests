@@ -1,5 +1,5 @@
 // Nothing that's made on the page is lost without a word.
-import test_tabs { open_tab, wait }
+import test_tabs { BrowserTab, css, open_tab, wait }
 import ./driving { FakeSpeaker }
 import ./speaker { Speaker }
 
@@ -27,4 +27,56 @@ test "the browser asks before a name that's still being typed is left" {
   tab.type("Name", "Swoop")
   tab.reload()
   expect tab.browser_messages() == ["Leave site?"]
+}
+
+type Work = set_tempo | add_link | type_link_name | type_trip_name | record
+
+type Ending = leave_at_once | finish | make_room_and_edit
+
+fn perform(tab: BrowserTab, work: Work) {
+  match work {
+    :set_tempo => tab.type("Tempo", "150")
+    :add_link => tab.click("Add a link from Orbit")
+    :type_link_name => {
+      tab.click("Lift-off, to Storm")
+      tab.type("Name", "Swoop")
+    }
+    :type_trip_name => {
+      tab.click("Trips")
+      tab.type("Name of Cold feet", "Boss fight")
+    }
+    :record => {
+      tab.click("Record a trip")
+      wait(200ms)
+    }
+  }
+}
+
+// Ends any recording and any typing, and returns what the page then shows of the work.
+fn finish(tab: BrowserTab) -> List<Text> {
+  if tab.is_visible("Save the trip") { tab.click("Save the trip") }
+  tab.click("Score")
+  written = tab.texts(css("#tempo, .name"))
+  tab.click("Trips")
+  written + ["{tab.count(css("article"))} trips", tab.value(css("article:last-of-type input"))]
+}
+
+test "the browser asks before a reload just when that would lose something" {
+  set_time_limit(120s)
+  (is_full, work, ending) =
+    (each(false, true), Work.all[each(0..Work.all.size)], Ending.all[each(0..Ending.all.size)])
+  (staying, leaving) = (open_tab("/", browser: "one"), open_tab("/", browser: "another"))
+  for tab in [staying, leaving] {
+    tab.set_storage_full(is_full)
+    perform(tab, work)
+    if ending != :leave_at_once { _ = finish(tab) }
+    if ending == :make_room_and_edit {
+      tab.set_storage_full(false)
+      tab.type("Tempo", "90")
+    }
+  }
+
+  leaving.reload()
+  is_asked = leaving.browser_messages() == ["Leave site?"]
+  expect is_asked == (finish(leaving) != finish(staying))
 }

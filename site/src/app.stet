@@ -2,11 +2,14 @@ import widgets/toasts
 import widgets/tooltips
 import ./conductor { Conductor }
 import ./keys
+import ./library
 import ./masthead { Masthead }
 import ./performance { Performance }
 import ./player
 import ./shaft { Shaft }
 import ./speaker { BrowserSpeaker, Speaker }
+import ./studio
+import ./unsaved { AskBeforeLeaving }
 import ./workbench { Workbench }
 
 // Nothing on the page can swap the performance for a new one, and so get round its claims.
@@ -22,5 +25,8 @@ view Page() {
     <Workbench/>
     <toasts.ToastList/>
     <tooltips.Tooltips/>
+    if player.program is :recording or studio.is_unsaved or library.is_unsaved {
+      <AskBeforeLeaving/>
+    }
   </main>
 }

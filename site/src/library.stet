@@ -8,6 +8,7 @@ import ./trip { Trip }
 live saved = storage.slot("trips", sample_trips)
 
 pub live trips = @saved.value
+pub live is_unsaved = @saved.has_failed
 
 pub fn keep(frames: [Frame]) {
   recorded = trip.trip_of(Clock.now().ms(), trip.free_name(@trips), frames) else {
@@ -22,10 +23,9 @@ pub fn keep(frames: [Frame]) {
 }
 
 pub fn rename(id: Int, name: Str) {
-  if name.is_blank() { return }
   @saved.change(
     it => for edit one in it {
-      if one.id == id { one.name = name.trim() }
+      if one.id == id { one.name = name }
     }
   )
 }

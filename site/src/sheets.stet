@@ -8,6 +8,7 @@ import ./score { Band, Link, Score }
 import ./selection
 import ./status
 import ./studio
+import ./unsaved { NameField }
 import ./waits
 
 pub view LoopSheet(band: Band) {
@@ -34,11 +35,11 @@ pub view LinkSheet(link: Link) {
 
   <section class="band-{link.to.name}" aria-label="Link editor">
     <div class="settings">
-      <input
+      <NameField
         aria-label="Name"
         maxlength="24"
-        value={link.name}
-        on.change={if not value.is_blank() { change_link(link, it => it.name = value.trim()) }}
+        name={link.name}
+        on.rename={change_link(link, it => it.name = copy value)}
       />
       <RouteFields link={link}/>
       <PhraseFields part={:link(link.id)} written={link.phrase}/>

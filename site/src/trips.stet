@@ -8,6 +8,7 @@ import ./player
 import ./ride
 import ./studio
 import ./trip { Outcome, Trip }
+import ./unsaved { NameField }
 
 pub view Trips() {
   <div class="trips">
@@ -33,11 +34,11 @@ view TripCard(saved: Trip) {
 
   <article aria-label={saved.name}>
     <header>
-      <input
+      <NameField
         aria-label="Name of {saved.name}"
         maxlength="40"
-        value={saved.name}
-        on.change={library.rename(saved.id, value)}
+        name={saved.name}
+        on.rename={library.rename(saved.id, value)}
       />
       <span class="length">{trip.clock_text(@span)}</span>
       <button

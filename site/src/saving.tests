@@ -1,7 +1,10 @@
 // Nothing that's made on the page is lost without a word.
+import json
 import test_tabs { BrowserTab, css, open_tab, wait }
 import ./driving { FakeSpeaker }
+import ./score { Score }
 import ./speaker { Speaker }
+import ./starter { starter_score }
 
 with test_tabs, Speaker = FakeSpeaker {}
 
@@ -79,4 +82,13 @@ test "the browser asks before a reload just when that would lose something" {
   leaving.reload()
   is_asked = leaving.browser_messages() == ["Leave site?"]
   expect is_asked == (finish(leaving) != finish(staying))
+}
+
+// A tab that's frozen, or kept for the Back button, doesn't hear what other tabs save.
+test "an edit in a tab that has been asleep doesn't erase what another tab wrote" {
+  tab = open_tab("/")
+  tab.store(:local, "score", json.encode(Score { ..starter_score, tempo: 77 }), is_heard: false)
+  tab.click("Exit after beat 1")
+  tab.reload()
+  expect tab.value("Tempo") == "77"
 }

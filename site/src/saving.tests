@@ -2,9 +2,11 @@
 import json
 import test_tabs { BrowserTab, css, open_tab, wait }
 import ./driving { FakeSpeaker }
+import ./samples { sample_trips }
 import ./score { Score }
 import ./speaker { Speaker }
 import ./starter { starter_score }
+import ./trip { Trip }
 
 with test_tabs, Speaker = FakeSpeaker {}
 
@@ -91,4 +93,33 @@ test "an edit in a tab that has been asleep doesn't erase what another tab wrote
   tab.click("Exit after beat 1")
   tab.reload()
   expect tab.value("Tempo") == "77"
+}
+
+test "whatever a tab saves, the work that it hasn't heard of is kept" {
+  set_time_limit(120s)
+  clicks: List<Text> = each(
+    ["B5 on beat 1"],
+    ["Add a link from Orbit"],
+    ["Lift-off, to Storm", "Delete this link"],
+    ["Undo"],
+    ["Redo"],
+    ["More", "Start a blank score"],
+    ["More", "Restore the example"],
+    ["Trips", "Delete Cold feet"],
+    ["Record a trip", "Save the trip"],
+  )
+
+  tab = open_tab("/")
+  for target in ["Exit after beat 1", "Exit after beat 2", "Undo"] { tab.click(target) }
+  newer_score = Score { ..starter_score, tempo: 77 }
+  newer_trip = Trip { ..sample_trips[1], id: 3, name: "Boss fight" }
+  tab.store(:local, "score", json.encode(newer_score), is_heard: false)
+  tab.store(:local, "trips", json.encode(sample_trips + [newer_trip]), is_heard: false)
+  for target in clicks {
+    tab.click(target)
+    wait(200ms)
+  }
+
+  expect json.decode<Score>(tab.stored(:local, "score") else "") == newer_score
+  expect json.decode<List<Trip>>(tab.stored(:local, "trips") else "").has(newer_trip)
 }

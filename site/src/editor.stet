@@ -37,8 +37,7 @@ pub view Editor() {
 view BandParts(band: Band) {
   fn add_link() {
     link = edits.new_link(studio.score, band)
-    studio.change(score => score.links.push(link))
-    selection.choose(:link(link.id))
+    if studio.change(score => score.links.push(link)) { selection.choose(:link(link.id)) }
   }
 
   <div class="group band-{band.name}">

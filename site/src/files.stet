@@ -26,7 +26,9 @@ pub action open_score(file: File) {
 }
 
 pub fn replace_score(next: Score, notice: Str) {
-  is_new = next != studio.score
-  studio.change(score => score = next)
-  toasts.show(if is_new { "{notice} Undo brings back the last score." } else { notice })
+  if next == studio.score {
+    toasts.show(notice)
+  } else if studio.change(score => score = next) {
+    toasts.show("{notice} Undo brings back the last score.")
+  }
 }

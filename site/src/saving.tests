@@ -91,8 +91,23 @@ test "an edit in a tab that has been asleep doesn't erase what another tab wrote
   tab = open_tab("/")
   tab.store(:local, "score", json.encode(Score { ..starter_score, tempo: 77 }), is_heard: false)
   tab.click("Exit after beat 1")
+  expect tab.is_visible(
+    "Another tab had changed the score, so here is its version. Please try again."
+  )
+  expect tab.value("Tempo") == "77" and tab.is_disabled("Undo")
+  tab.click("Exit after beat 1")
   tab.reload()
-  expect tab.value("Tempo") == "77"
+  expect tab.value("Tempo") == "77" and tab.attribute("Exit after beat 1", "aria-pressed") == "true"
+}
+
+test "edits that couldn't be stored go on adding up, and are stored once there's room" {
+  tab = open_tab("/")
+  tab.set_storage_full(true)
+  for beat in [1, 2] { tab.click("Exit after beat {beat}") }
+  tab.set_storage_full(false)
+  tab.click("Exit after beat 3")
+  tab.reload()
+  expect tab.count(css(".exit-line")) == 6
 }
 
 test "whatever a tab saves, the work that it hasn't heard of is kept" {

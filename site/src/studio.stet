@@ -1,5 +1,6 @@
 // The score that's being written, which is saved at every change.
 import storage
+import widgets/toasts
 import extra/undo
 import ./score { Score }
 import ./starter { starter_score }
@@ -16,13 +17,15 @@ pub live is_unsaved = @saved.has_failed
 pub live can_undo = @history.can_undo()
 pub live can_redo = @history.can_redo()
 
-pub fn change(make_change: fn(edit Score), gesture: Text? = none) {
-  var changed = copy @score
+// Returns true if the score was changed.
+pub fn change(make_change: fn(edit Score), gesture: Text? = none) -> ignorable Bool {
+  before = copy @score
+  var changed = copy before
   make_change(edit changed)
-  if changed == @score { return }
-  if gesture is none or gesture != @open_gesture { @history.record(@score) }
+  if changed == before or not save(changed) { return false }
+  if gesture is none or gesture != @open_gesture { @history.record(before) }
   @open_gesture = gesture
-  @saved.set(changed)
+  true
 }
 
 pub fn end_gesture() { @open_gesture = none }
@@ -39,7 +42,25 @@ pub fn step_forward() {
 
 fn restore(version: Score) {
   end_gesture()
-  @saved.set(version)
+  _ = save(version)
+}
+
+// A tab that was frozen may have missed another tab's work. A change that was meant for the older
+// score could do anything to the newer one, so it's refused, and the newer one is shown.
+fn save(next: Score) -> Bool {
+  shown = copy @score
+  is_up_to_date = @saved.change(newest => {
+    if newest != shown { return false }
+    newest = next
+    true
+  })
+
+  if not is_up_to_date {
+    forget_history()
+    toasts.show("Another tab had changed the score, so here is its version. Please try again.")
+  }
+
+  is_up_to_date
 }
 
 // Otherwise Undo would erase what another tab has written.

@@ -138,3 +138,14 @@ test "whatever a tab saves, the work that it hasn't heard of is kept" {
   expect json.decode<Score>(tab.stored(:local, "score") else "") == newer_score
   expect json.decode<List<Trip>>(tab.stored(:local, "trips") else "").has(newer_trip)
 }
+
+test "saved trips that are damaged are reported, and a copy of them is kept" {
+  tab = test_tabs.open_blank_tab()
+  tab.store(:local, "trips", "[1")
+  tab.visit("/")
+  expect tab.texts(css(".alert"))
+    == ["The trips that were saved here couldn't be read, so these are the examples."]
+  tab.click("Trips")
+  tab.click("Delete Cold feet")
+  expect tab.count(css(".alert")) == 0 and tab.stored(:local, "trips.unread") == "[1"
+}

@@ -149,3 +149,24 @@ test "saved trips that are damaged are reported, and a copy of them is kept" {
   tab.click("Delete Cold feet")
   expect tab.count(css(".alert")) == 0 and tab.stored(:local, "trips.unread") == "[1"
 }
+
+// This finds the keys by using the page, so it covers one that's added later.
+test "whatever work the page stores, it says so if that can't be read back" {
+  set_time_limit(120s)
+  tab = open_tab("/")
+  for work in Work.all {
+    perform(tab, work)
+    _ = finish(tab)
+    tab.click("Score")
+  }
+
+  keys = tab.stored_keys(:local)
+  expect keys.size >= 2
+  for key in keys {
+    whole = tab.stored(:local, key) else panic("the key is stored")
+    tab.store(:local, key, whole.first_bytes(whole.size - 1))
+    tab.reload()
+    expect (key, tab.count(css(".alert"))) == (key, 1)
+    tab.store(:local, key, whole)
+  }
+}

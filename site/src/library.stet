@@ -8,6 +8,7 @@ import ./trip { Trip }
 live saved = storage.slot("trips", sample_trips)
 
 pub live trips = @saved.value
+pub live is_unreadable = @saved.is_unreadable
 pub live is_unsaved = @saved.has_failed
 
 pub fn keep(frames: [Frame]) {

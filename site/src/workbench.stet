@@ -21,6 +21,11 @@ pub view Workbench() {
         "The score that was saved here couldn't be read, so this is the example."
       </p>
     }
+    if library.is_unreadable {
+      <p class="alert warning" role="alert">
+        "The trips that were saved here couldn't be read, so these are the examples."
+      </p>
+    }
     <tabs.Tabs
       id="bench"
       aria-label="Workbench"

@@ -1,4 +1,4 @@
-import test_tabs { BrowserTab, css, open_tab }
+import test_tabs { BrowserTab, css, open_tab, role, wait }
 import ./driving { FakeSpeaker, detail, headline, wait_for_beat }
 import ./speaker { Speaker }
 
@@ -63,4 +63,11 @@ test "the worst case can be heard" {
   expect detail(tab) == "From the exit after beat 16, by Lift-off. Storm arrives in 11 beats."
   wait_for_beat(tab, 21)
   expect headline(tab) == "Storm is playing"
+}
+
+test "the wait from each beat can be read with the keys alone" {
+  tab = open_report()
+  tab.press_in("Hear Storm to Ground", "shift+tab")
+  wait(1s)
+  expect tab.texts(role(:tooltip)) == ["From each beat in turn: 8, 7, 6, 5, 8, 7, 6, 5 beats"]
 }

@@ -190,3 +190,12 @@ test "the car is drawn on the line between two bands when it's at that height" {
   expect tab.attribute("Elevator", "aria-valuenow") is some("599" | "600")
   expect (tab.attribute(css(".car"), "style") else "").contains("bottom: 66.")
 }
+
+test "whatever has a tip takes the focus, or is part of something whose own tip does" {
+  tab = open_tab("/")
+  tab.click("Lift-off, to Storm")
+  tab.click(each("Score", "Waits", "Trips"))
+  stop = ":is(button, [tabindex='0'])[data-tip]"
+  expect tab.count(css(stop)) > 0
+  expect tab.count(css("[data-tip]")) == tab.count(css("{stop}, {stop} [data-tip]"))
+}

@@ -119,9 +119,10 @@ fn hear(change: Change) {
 view Bars(change: Change) {
   live by_beat = waits.waits_by_beat(studio.score, change.from, change.to)
   live tallest = @changes.filter_map(other => other.longest).max() else 1
+  live all_waits = "From each beat in turn: {@by_beat.map(wait => "{wait}").join(", ")} beats"
 
   <span class="bars band-{change.from.name}">
-    <span class="heights" aria-hidden="true">
+    <span class="heights" role="img" tabindex="0" aria-label={@all_waits} data-tip={@all_waits}>
       for beat, wait in @by_beat key beat {
         <i
           style.height="{wait * 100 / @tallest}%"

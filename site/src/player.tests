@@ -117,3 +117,24 @@ test "taking hold of the elevator ends a replay, and the music goes on" {
   wait_for_beat(tab, 12)
   expect program_line(tab).is_empty() and tab.attribute("Elevator", "aria-valuenow") == "0"
 }
+
+test "taking hold of the elevator calls off a replay that's waiting for a link" {
+  tab = open_tab("/")
+  tab.click("Trips")
+  tab.press_in("Elevator", "end")
+  wait_for_beat(tab, 7)
+  tab.click("Replay Cold feet")
+  tab.press_in("Elevator", "home")
+  wait(1800ms)
+  expect program_line(tab).is_empty() and tab.attribute("Elevator", "aria-valuenow") == "0"
+}
+
+test "letting go of a key doesn't stop a car that has since been called to a band" {
+  tab = open_tab("/")
+  tab.key_down("w")
+  wait(500ms)
+  tab.press("2")
+  tab.key_up("w")
+  wait(3s)
+  expect tab.attribute("Elevator", "aria-valuenow") == "450"
+}

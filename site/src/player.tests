@@ -138,3 +138,19 @@ test "letting go of a key doesn't stop a car that has since been called to a ban
   wait(3s)
   expect tab.attribute("Elevator", "aria-valuenow") == "450"
 }
+
+test "the car goes where it was last sent, whatever came before" {
+  set_time_limit(120s)
+  tab = open_tab("/")
+  tab.click("Trips")
+  tab.click(each("Play", "Take the tour"))
+  tab.focus("Elevator")
+  held = each("w", "s", "up")
+  tab.key_down(held)
+  if each(false, true) { tab.click(each("Replay Cold feet", "Record a trip")) }
+  (key, altitude) = each(("1", "150"), ("end", "899"))
+  tab.press_in("Elevator", key)
+  tab.key_up(held)
+  wait(1500ms)
+  expect tab.attribute("Elevator", "aria-valuenow") == altitude
+}

@@ -18,7 +18,11 @@ claim never uses Performance.new except [player.performance]
 with Speaker = BrowserSpeaker {}
 
 view Page() {
-  <main class="studio dark" on.keydown={keys.press(event)} on.keyup={shaft.release_key(event.code)}>
+  <main
+    class="studio dark"
+    on.keydown={keys.press(event)}
+    on.keyup={player.release_key(event.code)}
+  >
     <Masthead/>
     <div class="shaft-area"><Shaft/></div>
     <Conductor/>

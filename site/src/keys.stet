@@ -5,7 +5,6 @@ import widgets/shortcuts { Command, KeyCaps }
 import ./elevator
 import ./player
 import ./score { Band }
-import ./shaft
 import ./studio
 
 type Action = play | record | call(Band) | undo | redo | help
@@ -46,8 +45,8 @@ fn run(wanted: Action) {
 
 fn drive(event: KeyEvent) {
   match event.key {
-    "w" | "W" => shaft.hold_key(event.code, elevator.top)
-    "s" | "S" => shaft.hold_key(event.code, 0)
+    "w" | "W" => player.hold_key(event.code, elevator.top)
+    "s" | "S" => player.hold_key(event.code, 0)
     else => {}
   }
 }

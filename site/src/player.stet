@@ -33,6 +33,9 @@ pub var log = List<Entry>()
 
 var recorded_frames = List<Frame>()
 
+// The key that's driving the car, until it's let go or the car is sent somewhere else.
+var held_key: Text? = none
+
 // This is the speaker's clock, which counts every tick that has been played.
 var ticks = 0
 
@@ -55,14 +58,26 @@ pub fn play_or_pause() {
 // The first touch of the elevator starts the music, but a pause is respected.
 pub fn drive_to(goal: Altitude, pace: Pace) {
   if @transport == :unstarted { play() }
-  if @program is :replaying(_) { @program = :driving }
+  if @program is :replaying(_) or @cued is some(:replaying(_)) { end_program() }
+  @held_key = none
   @car.goal = goal
   @car.pace = pace
 }
 
 pub fn call_to(band: Band) { drive_to(elevator.middle_of(band), :cruise) }
 
-pub fn brake() { @car.goal = @car.altitude }
+pub fn hold_key(key: Str, goal: Altitude) {
+  drive_to(goal, :cruise)
+  @held_key = key
+}
+
+pub fn release_key(key: Str) {
+  if @held_key == key { let_go() }
+}
+
+pub fn let_go() {
+  if @held_key.take() is not none { @car.goal = @car.altitude }
+}
 
 pub fn record_or_stop() {
   if @is_recording { end_program() } else { cue(:recording) }

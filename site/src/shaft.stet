@@ -7,34 +7,18 @@ import ./score { Band }
 import ./studio
 import ./waits
 
-// The key that's driving the car, for as long as it's held.
-var held_key: Text? = none
-
-pub fn hold_key(key: Str, goal: Altitude) {
-  @held_key = key
-  player.drive_to(goal, :cruise)
-}
-
-pub fn release_key(key: Str) {
-  if @held_key == key { let_go() }
-}
-
-fn let_go() {
-  if @held_key.take() is not none { player.brake() }
-}
-
 // A key that's let go in another window is never reported.
 task let_go_on_blur {
   loop {
     await Window.wait_for(["blur"])
-    let_go()
+    player.let_go()
   }
 }
 
 fn press(event: KeyEvent) {
   match event.key {
-    "ArrowUp" => hold_key(event.code, elevator.top)
-    "ArrowDown" => hold_key(event.code, 0)
+    "ArrowUp" => player.hold_key(event.code, elevator.top)
+    "ArrowDown" => player.hold_key(event.code, 0)
     "Home" => player.drive_to(0, :dash)
     "End" => player.drive_to(elevator.top, :dash)
     else => return

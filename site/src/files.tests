@@ -2,6 +2,7 @@ import test_tabs { BrowserTab, css, open_tab }
 import ./driving { FakeSpeaker }
 import ./speaker { Speaker }
 import ./starter { starter_score }
+import ./tones
 
 with test_tabs, Speaker = FakeSpeaker {}
 
@@ -59,4 +60,15 @@ test "a saved score that's damaged is reported, and a copy of it is kept" {
     == ["The score that was saved here couldn't be read, so this is the example."]
   tab.click("Exit after beat 1")
   expect tab.count(css(".alert")) == 0 and tab.stored(:local, "score.unread") == "[1"
+}
+
+test "a note or an exit that a file repeats is taken once" {
+  tab = open_tab("/")
+  var score = Score { ..starter_score, tempo: 90 }
+  score.ground.exits.grow_by(50, 3)
+  score.ground.phrase.notes.grow_by(50, score.ground.phrase.notes[0])
+  open_file(tab, json.encode(score))
+  tab.click("Play")
+  expect Speaker.beats[0].0.size == tones.tones_of_beat(starter_score.ground.phrase, 0, 90).size
+  expect json.decode<Score>(tab.stored(:local, "score") else "").ground.exits == [3, 7, 15]
 }

@@ -62,11 +62,24 @@ fn scale_run(destination: Phrase, is_rising: Bool) -> Phrase {
   Phrase { beats: 2, voice: destination.voice, chords: [:g_major; phrase.max_bars], notes }
 }
 
-// A file that was written by hand may give two links the same id.
-pub fn renumbered(take score: Score) -> Score {
-  for i in 0..score.links.size { score.links[i].id = i + 1 }
+// A file that was written elsewhere may give two links the same id. It may also repeat a note,
+// which would sound louder than it looks, or an exit, which would slow the planner.
+pub fn tidied(take score: Score) -> Score {
+  for band in Band.all {
+    edit written = score.loop_of(band)
+    written.exits = each_once(written.exits)
+    written.phrase.notes = each_once(written.phrase.notes)
+  }
+
+  for i in 0..score.links.size {
+    score.links[i].id = i + 1
+    score.links[i].phrase.notes = each_once(score.links[i].phrase.notes)
+  }
+
   score
 }
+
+fn each_once<T: Key + Copy>(items: [T]) -> List<T> { Set.of(items).into_list() }
 
 // This keeps the chords, the voices and the exits, as something to start from.
 pub fn blank(take score: Score) -> Score {

@@ -21,7 +21,7 @@ test "an opened score has each of its file's notes and exits once, and an id for
 
   for i, link in written.links { file.links[i].phrase.notes.extend(link.phrase.notes) }
 
-  opened = renumbered(file)
+  opened = tidied(file)
   for band in Band.all {
     expect_each_once(opened.loop_of(band).exits, written.loop_of(band).exits)
   }

@@ -22,7 +22,7 @@ pub action open_score(file: File) {
     return
   }
 
-  replace_score(edits.renumbered(opened), "Opened {Files.name(file)}.")
+  replace_score(edits.tidied(opened), "Opened {Files.name(file)}.")
 }
 
 pub fn replace_score(next: Score, notice: Str) {

@@ -2,7 +2,7 @@
 import test_tabs
 import ./listening { clip, download_trip, strength }
 import ./phrase { Note, Phrase }
-import ./score { Loop, Score }
+import ./score { Loop, Score, Tempo }
 import ./sketches { silence }
 import ./starter { starter_score }
 
@@ -102,4 +102,24 @@ test "each drum has its own range, and is struck on the beat or off it" {
   expect [0.5, 1.0].all(at => struck_at(file, at) == [:sizzle])
   expect [1.5, 3.0].all(at => struck_at(file, at) == [:thump])
   expect [4.0, 6.5].all(at => struck_at(file, at) == [:rattle, :sizzle])
+}
+
+// Each note of the pad is two waves, 0.4% apart, so it swells and falls at a steady rate. This is
+// how far it is from its loudness one swell earlier, as a percentage of the file's loudest sample.
+fn pad_jolt(file: [u8], pitch: Int, at: F64) -> Int {
+  hertz = frequency_of(pitch)
+  now = strength(clip(file, at, 0.1), hertz)
+  earlier = strength(clip(file, at - 1.0 / (0.004 * hertz), 0.1), hertz)
+  ((now - earlier).abs() / 300.0).round().to_int() else panic("it's a number")
+}
+
+fn render_held_chord(tempo: Tempo, beats: Int) -> List<u8> {
+  score = Score { ..starter_score, tempo, ground: Loop { phrase: silence(4), exits: [] } }
+  download_trip(score, [(:ground, beats * 1200 / tempo)]).body
+}
+
+test "a held chord goes on smoothly into a file's thirteenth beat" {
+  set_time_limit(120s)
+  file = render_held_chord(120, 14)
+  expect [52, 55, 60].map(pitch => pad_jolt(file, pitch, 6.05)) == [0, 0, 0]
 }

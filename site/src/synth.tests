@@ -123,3 +123,15 @@ test "a held chord goes on smoothly into a file's thirteenth beat" {
   file = render_held_chord(120, 14)
   expect [52, 55, 60].map(pitch => pad_jolt(file, pitch, 6.05)) == [0, 0, 0]
 }
+
+test "a held chord is smooth all through a file, at any tempo" {
+  set_time_limit(120s)
+  tempo: Tempo = each(61, 112, 179)
+  file = render_held_chord(tempo, 27)
+
+  // The echo has built up by the fourth second.
+  moments = List.filled_by(26 * 600 / tempo - 40, tenth => 4.0 + F64(tenth) / 10.0)
+  for pitch in [52, 55, 60] {
+    expect moments.map(at => pad_jolt(file, pitch, at)).max() == 0
+  }
+}

@@ -36,17 +36,20 @@ fn render(score: Score, places: [Place]) -> List<u8> {
   size = samples_in(score, places.size) + tail_samples
   var left = List.filled(size, F32(0.0)), right = List.filled(size, F32(0.0))
   for first in 0..places.size by beats_per_piece {
-    piece = await render_piece(score, places[first..min(first + beats_per_piece, places.size)])
-    mix_in(edit left, piece.get_channel_data(0).list(), samples_in(score, first))
-    mix_in(edit right, piece.get_channel_data(1).list(), samples_in(score, first))
+    start = samples_in(score, first)
+    end = min(first + beats_per_piece, places.size)
+    piece = await render_piece(score, places[first..end], start)
+    mix_in(edit left, piece.get_channel_data(0).list(), start)
+    mix_in(edit right, piece.get_channel_data(1).list(), start)
   }
 
   wav.encode(left, right, sample_rate)
 }
 
-fn render_piece(score: Score, places: [Place]) -> AudioBuffer {
+// `start` is the sample of the file at which this piece begins.
+fn render_piece(score: Score, places: [Place], start: Int) -> AudioBuffer {
   context = OfflineAudioContext(2, samples_in(score, places.size) + tail_samples, sample_rate)
-  synth = Synth(context, context.destination)
+  synth = Synth(context, context.destination, origin: F64(start) / F64(sample_rate))
   for i, place in places {
     beat = tones.tones_of_beat(place.phrase(score), place.beat(), score.tempo)
     synth.play(beat, F64(i) * ride.beat_seconds(score.tempo))

@@ -6,13 +6,20 @@ import ./tones { Tone, hertz }
 
 const echo_seconds = 2.2
 
-// Whatever is connected to `wet` is heard in the room as well.
-pub type Synth { context: BaseAudioContext, dry: GainNode, wet: GainNode, noise: AudioBuffer }
+// Whatever is connected to `wet` is heard in the room as well. `origin` is how many seconds of the
+// music came before this context's time zero, when a file is rendered in pieces.
+pub type Synth {
+  context: BaseAudioContext,
+  origin: F64,
+  dry: GainNode,
+  wet: GainNode,
+  noise: AudioBuffer,
+}
 
 // A sound rises to `peak` in `attack` seconds, and then dies away over `decay` more.
 data Shape { peak: F64, attack: F64 = 0.004, decay: F64 }
 
-pub fn Synth.new(context: BaseAudioContext, output: AudioNode) -> Synth {
+pub fn Synth.new(context: BaseAudioContext, output: AudioNode, origin: F64 = 0.0) -> Synth {
   dry = GainNode(context)
   wet = GainNode(context)
   room = ConvolverNode(context, buffer: noise_buffer(context, echo_seconds, fade: 3.0))
@@ -20,7 +27,7 @@ pub fn Synth.new(context: BaseAudioContext, output: AudioNode) -> Synth {
   wet.connect(room)
   room.connect(GainNode(context, gain: 0.5)).connect(dry)
   dry.connect(output)
-  Synth { context, dry, wet, noise: noise_buffer(context, 0.3, fade: 0.0) }
+  Synth { context, origin, dry, wet, noise: noise_buffer(context, 0.3, fade: 0.0) }
 }
 
 pub fn Synth.play(self, tones: [Tone], start: F64) {
@@ -85,8 +92,8 @@ fn Synth.drum(self, drum: Drum, at: F64) {
   }
 }
 
-// Each beat's pad fades into the next. Both start a whole number of cycles after time zero, so they
-// are in phase, and a chord that's held sounds unbroken.
+// Each beat's pad fades into the next. Both start a whole number of cycles after the music did, so
+// they are in phase, and a chord that's held sounds unbroken.
 fn Synth.pad(self, frequency: F64, at: F64, seconds: F64) {
   (level, fade) = (0.022, 0.15)
   volume = GainNode(@context, gain: 0.0)
@@ -96,7 +103,8 @@ fn Synth.pad(self, frequency: F64, at: F64, seconds: F64) {
   volume.gain.linear_ramp_to_value_at_time(0.0, at + seconds + fade)
   source = OscillatorNode(@context, frequency: frequency, type: :triangle)
   source.connect(volume).connect(@wet)
-  source.start((at * frequency).ceil() / frequency)
+  cycles = (@origin + at) * frequency
+  source.start(at + (cycles.ceil() - cycles) / frequency)
   source.stop(at + seconds + fade)
 }
 

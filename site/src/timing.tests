@@ -5,8 +5,9 @@ import ./starter { starter_score }
 // In seconds, when a beat was decided and when it's heard.
 data Heard { decided: F64, at: F64 }
 
-// Plays a tick for each of these, with its timer that many milliseconds late.
-fn play(tempo: Tempo, lateness: [Int]) -> List<Heard> {
+// Plays a tick for each of these, with its timer that many milliseconds late. The audio clock
+// gains `drift` seconds in a million, or loses them if that's negative.
+fn play(tempo: Tempo, lateness: [Int], drift: Int = 0) -> List<Heard> {
   score = Score { ..starter_score, tempo }
   var music = Ride(:ground), due = 0ms, now = 0ms, offset = offset_for(0.0, 0.0, 0.0)
   var beats: List<Heard> = [Heard { decided: 0.0, at: offset }]
@@ -16,8 +17,9 @@ fn play(tempo: Tempo, lateness: [Int]) -> List<Heard> {
     due = due + time_lost(now - due)
     if not music.tick(score, :ground) { continue }
     time = F64(music.count - 1) * 60.0 / F64(tempo)
-    offset = offset_for(offset, time, seconds(now))
-    beats.push(Heard { decided: seconds(now), at: time + offset })
+    decided = seconds(now) * (1.0 + F64(drift) / 1_000_000.0)
+    offset = offset_for(offset, time, decided)
+    beats.push(Heard { decided, at: time + offset })
   }
 
   beats
@@ -51,4 +53,8 @@ test "whatever the stalls, no beat is rushed, scheduled in the past or held back
   beats = play(tempo, stalls.flat_map(((ticks, length)) => stall_after(ticks, length)))
   expect delays(tempo, beats).all(delay => delay >= 0)
   expect beats.all(beat => beat.decided < beat.at < beat.decided + 0.4)
+}
+
+test "in an hour with a sound card whose clock is a little slow, no beat comes early" {
+  expect delays(180, play(180, List.filled(72_000, 0), drift: -100)).min() == 0
 }

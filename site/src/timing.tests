@@ -58,3 +58,16 @@ test "whatever the stalls, no beat is rushed, scheduled in the past or held back
 test "in an hour with a sound card whose clock is a little slow, no beat comes early" {
   expect delays(180, play(180, List.filled(72_000, 0), drift: -100)).min() == 0
 }
+
+type Drift = Int where -200 <= it <= 200
+
+// The time that a slow clock loses has to be made up somewhere, but 15 ms is too little to hear.
+test "whatever the drift, no beat is heard to be rushed, and the sound keeps up with the page" (
+  tempo: Tempo,
+  drift: Drift,
+  stall: (Calm, Stall),
+) {
+  beats = play(tempo, stall_after(stall.0, stall.1) + List.filled(40_000, 0), drift: drift)
+  expect delays(tempo, beats).all(delay => delay > -15)
+  expect beats.all(beat => beat.decided < beat.at < beat.decided + 0.401)
+}

@@ -21,7 +21,10 @@ pub fn time_lost(lateness: Duration) -> Duration {
 // An offset turns a beat's time into the audio clock's, in seconds. It's kept until the two clocks
 // part, as they do after a pause or a stall.
 pub fn offset_for(offset: F64, time: F64, now: F64) -> F64 {
-  if now < time + offset < now + seconds(longest_delay) { return offset }
+  latest = now + seconds(longest_delay)
+
+  // An audio clock that runs slow creeps past the limit, and only that much is made up at a time.
+  if now < time + offset < latest + seconds(tick_length) { return min(offset, latest - time) }
   now + seconds(usual_delay) - time
 }
 

@@ -111,7 +111,8 @@ fn moment(worst: Worst) -> Text {
 }
 
 fn hear(change: Change) {
-  altitudes = rehearsal.worst_trip(studio.score, change.from, change.to) else return
+  altitudes = rehearsal.worst_trip(studio.score, change.from, change.to)
+    else panic("only a change that has a route can be heard")
   player.replay(Replay { name: "the worst case of {change.name}", altitudes })
 }
 

@@ -1,7 +1,7 @@
 // The score that's being written, which is saved at every change.
 import storage
-import widgets/toasts
 import extra/undo
+import widgets/toasts
 import ./score { Score }
 import ./starter { starter_score }
 

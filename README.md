@@ -12,6 +12,26 @@ It's written in Stet, whose pages are experimental. It has been tried only in Ch
     stet test --scripts    # runs the tests, some of which need Chromium and node
     stet release           # writes the site to site/dist
 
+## Questions for the owner
+
+1. **May Record, Replay and "Hear it" jump?** The brief says that sections change only at marked
+   exits, and that the beat count never skips. These three begin a new performance instead: on the
+   next beat that isn't owed to a link, the music jumps to the top of the elevator's loop, and the
+   count goes back to 1. So Record, pressed with the car in Orbit and Ground still playing, cuts
+   straight to Orbit. That's how a replay matches its recording. The alternative is to wait until
+   the music reaches that loop's top by the rules, which takes up to 28 beats in the example, and
+   forever with no route.
+2. **Does a row of the report start from the music's band, or the elevator's?** It starts from the
+   music's. In the example, "Ground to Storm" says 12 beats, yet an elevator that crosses from
+   Ground to Storm can wait 19 if Slingshot is still taking the music to Orbit. That wait is under
+   "Orbit to Storm". The alternative is one figure for each destination, from anywhere.
+3. **Should a score that's replaced outlast Undo?** Opening a file, starting a blank score and
+   restoring the example don't ask first. Undo brings the last score back, but not after a reload or
+   another tab's edit. The alternative is to ask, or to keep the last score in storage.
+4. **Must work survive a crash of the browser?** An edit is lost if Chromium is killed a second
+   later, and Stet's guide says that up to a minute's can be. Stet's `:unsent` storage would keep
+   it, but what people have already saved would have to be moved there.
+
 ## Using it
 
 - **Drive.** Drag the car, click a band's name, or hold W or S. The timeline shows what the music
@@ -23,10 +43,14 @@ It's written in Stet, whose pages are experimental. It has been tried only in Ch
   music as it was recorded. A trip can be downloaded as a WAV file.
 
 The score and the trips are saved in the browser. A score can also be downloaded and opened as JSON.
+The browser asks before you leave with a recording under way, a name half typed, or work that it had
+no room to store.
 
 ## The rules, and what's proved
 
 These are proved for every score, and for any moves and edits between one tick and the next.
+They hold within one performance. Starting another is the jump in question 1, and the third and
+fourth rows say what's proved of that.
 
 | Rule | Claims |
 |-|-|
@@ -44,7 +68,7 @@ These are proved for any score that isn't being edited.
 
 | Rule | Claims |
 |-|-|
-| The longest wait between two bands is exact, in beats. No wait from the first band's loop, or from a link that's chosen on the way into it, is longer, and one of them is that long. The music plays nothing that the report leaves out. | `longest_wait`, `nothing_else_is_heard` |
+| The longest wait from one band's music to another's is exact, in beats. No wait from the first band's loop, or from a link that's chosen on the way into it, is longer, and one of them is that long. The music plays nothing that the report leaves out. | `longest_wait`, `nothing_else_is_heard` |
 | The wait from each beat of a loop is exact too. | `waits_by_beat` |
 | The frames from which a trip's chart and figures are made keep the rules above, for any drive. | `follow` |
 | The beats that are chosen for a trip's WAV file are those same beats, and then only the rest of an unfinished link and its landing. | `places_played` |
@@ -56,13 +80,14 @@ say nothing of a call that panics, as one would if the beat count overflowed. Th
 
 - that the page gives those rules the right score and band, ticks on time, and sends each beat to
   the speaker;
-- the words, charts and figures that it shows, including the plan ahead and waits in seconds;
+- the words, charts and figures that it shows, including the plan ahead, waits in seconds and the
+  longest wait of all;
 - that a replay matches its recording, and that a worst-case trip waits as long as the report says;
 - the sound of each voice, the bass, the pad and the drums, which are measured in a WAV file for
-  their pitch and their moment (synth.tests);
+  their pitch and their moment, and that a held chord is smooth there (synth.tests);
 - that the live sound reaches the audio device, evenly and at the chosen volume, and that a stall
-  drops or rushes no beat (test/live_sound.mjs, timing.tests);
-- editing, undo, saving and files.
+  or a drifting audio clock drops or rushes no beat (test/live_sound.mjs, timing.tests);
+- editing, undo and files, and that a reload or a second tab loses no work unasked (saving.tests).
 
 The live sound is tested on the built page in Chromium, with a simulated clock and a device that
 renders to memory. No test uses a real sound card, or judges the mix.
@@ -72,13 +97,17 @@ renders to memory. No test uses a real sound card, or judges the mix.
 - A route can pass through another band, and can even go round and come back if that's sooner. When
   two routes tie, the music stays in its loop, which leaves longer to cancel.
 - With no route, the loop that's playing goes on.
-- Recording or replaying a trip begins a new performance, at beat 1 and the top of the elevator's
-  loop. If a link is playing, it finishes first. Pause and Listen hold the music where it is, even in
-  a link, and Play goes on from there.
-- A trip is kept in seconds, as a game's action would be, so a new tempo can change its route.
+- Pause and Listen hold the music where it is, even in a link, and Play goes on from there.
+- The car goes where it was last sent. Any move calls off a replay, even one that hasn't begun.
+- A trip is kept in seconds, as a game's action would be, so a new tempo can change its route. Its
+  longest wait counts only the time until the elevator moves on, or the trip ends.
 - If the browser stalls, the music goes on late and drops or rushes no beat. Sound is scheduled
-  about a tenth of a second after the beat is decided, or up to four tenths once there's been a stall.
+  about a tenth of a second after the beat is decided, or up to four tenths after a stall or on a
+  sound card whose clock runs slow. The waits that the page shows leave that delay out.
 - Until the browser allows sound, the music goes on unheard. Only one of those beats is played late.
+- If a tab has missed another tab's edit, as a frozen one can, its next change is refused, and it
+  shows the newer score.
+- A note or an exit that a file repeats is taken once.
 - A phrase has up to 16 beats, all in one key. A score has up to 18 links, and a trip lasts up to two
   minutes.
 
@@ -91,7 +120,7 @@ It's all in site/src, apart from the test of the live sound, which is in test.
 | The score | phrase, score, edits, starter |
 | The rules | place, planner, ride, performance, waits, elevator |
 | What a journey did | journey, events, stretches, trip, samples, rehearsal, status |
-| State | studio, player, library, selection, audition, files |
+| State | studio, player, library, selection, audition, files, unsaved |
 | Sound | tones, synth, timing, speaker, mixdown, wav |
 | Views | app, masthead, menu, keys, shaft, scenery, conductor, timeline, chart, workbench, editor, sheets, roll, report, trips |
 

@@ -12,26 +12,6 @@ It's written in Stet, whose pages are experimental. It has been tried only in Ch
     stet test --scripts    # runs the tests, some of which need Chromium and node
     stet release           # writes the site to site/dist
 
-## Questions for the owner
-
-1. **May Record, Replay and "Hear it" jump?** The brief says that sections change only at marked
-   exits, and that the beat count never skips. These three begin a new performance instead: on the
-   next beat that isn't owed to a link, the music jumps to the top of the elevator's loop, and the
-   count goes back to 1. So Record, pressed with the car in Orbit and Ground still playing, cuts
-   straight to Orbit. That's how a replay matches its recording. The alternative is to wait until
-   the music reaches that loop's top by the rules, which takes up to 28 beats in the example, and
-   forever with no route.
-2. **Does a row of the report start from the music's band, or the elevator's?** It starts from the
-   music's. In the example, "Ground to Storm" says 12 beats, yet an elevator that crosses from
-   Ground to Storm can wait 19 if Slingshot is still taking the music to Orbit. That wait is under
-   "Orbit to Storm". The alternative is one figure for each destination, from anywhere.
-3. **Should a score that's replaced outlast Undo?** Opening a file, starting a blank score and
-   restoring the example don't ask first. Undo brings the last score back, but not after a reload or
-   another tab's edit. The alternative is to ask, or to keep the last score in storage.
-4. **Must work survive a crash of the browser?** An edit is lost if Chromium is killed a second
-   later, and Stet's guide says that up to a minute's can be. Stet's `:unsent` storage would keep
-   it, but what people have already saved would have to be moved there.
-
 ## Using it
 
 - **Drive.** Drag the car, click a band's name, or hold W or S. The timeline shows what the music
@@ -46,11 +26,18 @@ The score and the trips are saved in the browser. A score can also be downloaded
 The browser asks before you leave with a recording under way, a name half typed, or work that it had
 no room to store.
 
-## The rules, and what's proved
+## Rules and limits
+
+- Record, Replay and "Hear it" begin a new performance at beat 1, at the top of the elevator's loop.
+  Nothing else may jump, and they never cut a link short.
+- A row of the report starts from the music's band, not the elevator's. It counts a link that has
+  just set off for that band, so a wait that begins during Slingshot is in a row from Orbit.
+- A crash of the browser may lose the last minute's edits.
+
+## What's proved
 
 These are proved for every score, and for any moves and edits between one tick and the next.
-They hold within one performance. Starting another is the jump in question 1, and the third and
-fourth rows say what's proved of that.
+They hold within one performance. The third and fourth rows say what's proved of starting another.
 
 | Rule | Claims |
 |-|-|

@@ -26,6 +26,16 @@ pub fn open_with(score: Score) -> BrowserTab {
   tab
 }
 
+pub fn choose(tab: BrowserTab, item: Str) {
+  tab.click("More")
+  tab.click(item)
+}
+
+pub fn open_file(tab: BrowserTab, contents: [u8]) {
+  tab.add_file("mine.json", "application/json", contents)
+  tab.type(css("input[type=file]"), "mine.json")
+}
+
 pub fn wait_for_beat(tab: BrowserTab, count: Int) {
   while beat_count(tab) < count { wait(100ms) }
   expect beat_count(tab) == count

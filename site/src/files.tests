@@ -1,20 +1,10 @@
-import test_tabs { BrowserTab, css, open_tab }
-import ./driving { FakeSpeaker }
+import test_tabs { css, open_tab }
+import ./driving { FakeSpeaker, choose, open_file }
 import ./speaker { Speaker }
 import ./starter { starter_score }
 import ./tones
 
 with test_tabs, Speaker = FakeSpeaker {}
-
-fn choose(tab: BrowserTab, item: Str) {
-  tab.click("More")
-  tab.click(item)
-}
-
-fn open_file(tab: BrowserTab, contents: [u8]) {
-  tab.add_file("mine.json", "application/json", contents)
-  tab.type(css("input[type=file]"), "mine.json")
-}
 
 test "a downloaded score opens again, over a blank one" {
   tab = open_tab("/")

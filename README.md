@@ -32,6 +32,11 @@ no room to store.
   Nothing else may jump, and they never cut a link short.
 - A row of the report starts from the music's band, not the elevator's. It counts a link that has
   just set off for that band, so a wait that begins during Slingshot is in a row from Orbit.
+- Opening a file, "Start a blank score" and "Restore the example" ask before they replace the score,
+  and offer to download it first. They don't ask if it's the example, or the same as the new one.
+  The links' ids and the order in which notes and exits were written make no difference to that.
+- The music plays on while that question is open. If the score changes meanwhile, even if it changes
+  back, the answer replaces nothing and the page says why. "Download it first" still downloads.
 - A crash of the browser may lose the last minute's edits.
 
 ## What's proved
@@ -62,8 +67,14 @@ These are proved for any score that isn't being edited.
 | Making a worst-case trip never runs forever, and gives one just when the report has a wait. | `worst_trip` |
 | Every melody note and chord is in C major. | phrase.stet |
 
-The proofs are about the files of rules. They stop at which beat of which phrase is played, and they
-say nothing of a call that panics, as one would if the beat count overflowed. The rest is only tested:
+One rule is proved of the page itself, in app.stet: `studio.replace` is called only for a score that
+was found to be the example, or after the question about that very score has come back with a yes.
+That all three commands go through it, that only the right buttons give a yes, and that two scores
+are rightly found to be the same, are only tested (replacing.tests, edits.tests).
+
+The other proofs are about the files of rules. They stop at which beat of which phrase is played, and
+they say nothing of a call that panics, as one would if the beat count overflowed. The rest is only
+tested:
 
 - that the page gives those rules the right score and band, ticks on time, and sends each beat to
   the speaker;
@@ -112,6 +123,7 @@ It's all in site/src, apart from the test of the live sound, which is in test.
 | Views | app, masthead, menu, keys, shaft, scenery, conductor, timeline, chart, workbench, editor, sheets, roll, report, trips |
 
 The page uses Stet's look, data table, tabs, menus, dialog, toasts, tooltips, shortcuts, uploads,
-undo and icons. It leaves out data_table's grid, since the note grid is a field of toggles to paint
+undo and icons. It draws its question in the dialog part's `AlertDialog`, since `confirm` has only two
+answers. It leaves out data_table's grid, since the note grid is a field of toggles to paint
 and not rows of records. It leaves out sortable, since the order of links only breaks a tie, and
 panes and zoomable, since nothing here needs to be resized or zoomed.

@@ -1,6 +1,8 @@
 import widgets/toasts
 import widgets/tooltips
 import ./conductor { Conductor }
+import ./edits
+import ./files { ReplaceQuestion }
 import ./keys
 import ./library
 import ./masthead { Masthead }
@@ -8,12 +10,18 @@ import ./performance { Performance }
 import ./player
 import ./shaft { Shaft }
 import ./speaker { BrowserSpeaker, Speaker }
+import ./starter { starter_score }
 import ./studio
 import ./unsaved { AskBeforeLeaving }
 import ./workbench { Workbench }
 
 // Nothing on the page can swap the performance for a new one, and so get round its claims.
 claim never uses Performance.new except [player.performance]
+
+// A score is replaced only if it's the example, or if the answer about that very score was yes.
+claim before studio.replace(lost, _) {
+  edits.is_same(lost, starter_score) or files.agrees_to_lose(lost) returned true
+}
 
 with Speaker = BrowserSpeaker {}
 
@@ -27,6 +35,7 @@ view Page() {
     <div class="shaft-area"><Shaft/></div>
     <Conductor/>
     <Workbench/>
+    <ReplaceQuestion/>
     <toasts.ToastList/>
     <tooltips.Tooltips/>
     if player.program is :recording or studio.is_unsaved or library.is_unsaved {

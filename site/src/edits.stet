@@ -87,3 +87,30 @@ pub fn blank(take score: Score) -> Score {
   score.links = []
   score
 }
+
+// Nobody can see a link's id, or the order in which notes and exits were written. A score's own
+// file can differ from it in those, and so can the example once a note is rubbed out and put back.
+pub fn is_same(one: Score, other: Score) -> Bool { as_shown(one) == as_shown(other) }
+
+fn as_shown(take score: Score) -> Score {
+  for band in Band.all {
+    edit written = score.loop_of(band)
+    written.exits.sort()
+    written.phrase.notes.sort_by(place_on_grid)
+  }
+
+  for edit link in score.links {
+    link.id = 0
+    link.phrase.notes.sort_by(place_on_grid)
+  }
+
+  score
+}
+
+fn place_on_grid(note: Note) -> (Int, Int, Int) {
+  match note.sound {
+    :melody(pitch) => (note.step, 0, Int(pitch))
+    :bass(bass) => (note.step, 1, Int(bass))
+    :drum(drum) => (note.step, 2, Int(drum))
+  }
+}

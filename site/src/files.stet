@@ -1,10 +1,17 @@
-// Takes a score in and out of the page as a file.
+// Takes a score in and out of the page, and asks before someone's own score is replaced.
 import browser
 import json
+import widgets/dialog
 import widgets/toasts
 import ./edits
 import ./score { Score }
+import ./starter { starter_score }
 import ./studio
+
+type Answer = download_first | replace | cancel
+
+var question: Text? = none
+var answer: Answer? = none
 
 pub fn download_score() {
   Files.download(File([json.pretty(json.encode(studio.score))], "space-elevator-score.json"))
@@ -22,13 +29,52 @@ pub action open_score(file: File) {
     return
   }
 
-  replace_score(edits.tidied(opened), "Opened {Files.name(file)}.")
+  name = Files.name(file)
+  replace_score(edits.tidied(opened), "the one in {name}", "Opened {name}.")
 }
 
-pub fn replace_score(next: Score, notice: Str) {
-  if next == studio.score {
-    toasts.show(notice)
-  } else if studio.change(score => score = next) {
-    toasts.show("{notice} Undo brings back the last score.")
+// `successor` names the next score in the question.
+pub action replace_score(next: Score, successor: Text, notice: Text) {
+  queue if running
+
+  present = copy studio.score
+  if edits.is_same(present, next) { return toasts.show(notice) }
+  if edits.is_same(present, starter_score) or await agrees_to_lose(present, successor) {
+    if studio.replace(present, next) { toasts.show("{notice} Undo brings back the last score.") }
+  }
+}
+
+// An answer is about the score as it was when the question opened, so any change makes it void.
+fn agrees_to_lose(present: Score, successor: Str) -> Bool {
+  @answer = none
+  @question = "Replace your score with {successor}?"
+  await until @answer is not none or studio.score != present
+  has_changed = studio.score != present
+  await until @answer is not none
+  @question = none
+
+  if @answer == :cancel { return false }
+  if @answer == :download_first { download_score() }
+  if has_changed {
+    toasts.show(
+      "The score had changed while the question was open, so it wasn't replaced.",
+      kind: :warning,
+    )
+  }
+
+  not has_changed
+}
+
+pub view ReplaceQuestion() {
+  if @question is some(question) {
+    <dialog.AlertDialog key={question} aria-label={question} on.close={@answer = :cancel}>
+      <h2>{question}</h2>
+      <p>"Undo can bring your score back, but not after a reload or an edit in another tab."</p>
+      <footer>
+        <button class="primary" on.click={@answer = :download_first}>"Download it first"</button>
+        <button class="danger" on.click={@answer = :replace}>"Replace it"</button>
+        <button autofocus on.click={@answer = :cancel}>"Cancel"</button>
+      </footer>
+    </dialog.AlertDialog>
   }
 }

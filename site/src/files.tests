@@ -11,8 +11,10 @@ test "a downloaded score opens again, over a blank one" {
   tab.type("Tempo", "90")
   choose(tab, "Download the score")
   choose(tab, "Start a blank score")
+  tab.click("Replace it")
   expect tab.count(css(".cell[aria-pressed=true]")) == 0 and tab.count(css(".no-route")) == 2
   choose(tab, "Restore the example")
+  tab.click("Replace it")
   expect tab.texts(css("#tempo")) == ["112 bpm"]
   open_file(tab, tab.downloads()[0].body)
   expect json.decode<Score>(tab.stored(:local, "score") else "")

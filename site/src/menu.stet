@@ -22,11 +22,17 @@ pub view ScoreTools() {
     view label() { <Icon name={icons.ellipsis}/> }
     <menus.MenuItem on.click={files.download_score()}>"Download the score"</menus.MenuItem>
     <menus.MenuItem
-      on.click={files.replace_score(edits.blank(studio.score), "The notes and links are cleared.")}
+      on.click={files.replace_score(
+        edits.blank(studio.score),
+        "a blank one",
+        "The notes and links are cleared.",
+      )}
     >
       "Start a blank score"
     </menus.MenuItem>
-    <menus.MenuItem on.click={files.replace_score(starter_score, "The example is back.")}>
+    <menus.MenuItem
+      on.click={files.replace_score(starter_score, "the example", "The example is back.")}
+    >
       "Restore the example"
     </menus.MenuItem>
   </menus.Menu>

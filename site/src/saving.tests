@@ -118,8 +118,8 @@ test "whatever a tab saves, the work that it hasn't heard of is kept" {
     ["Lift-off, to Storm", "Delete this link"],
     ["Undo"],
     ["Redo"],
-    ["More", "Start a blank score"],
-    ["More", "Restore the example"],
+    ["More", "Start a blank score", "Download it first"],
+    ["More", "Restore the example", "Replace it"],
     ["Trips", "Delete Cold feet"],
     ["Record a trip", "Save the trip"],
   )

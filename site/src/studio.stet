@@ -28,6 +28,11 @@ pub fn change(make_change: fn(edit Score), gesture: Text? = none) -> ignorable B
   true
 }
 
+// Returns true if the score was still `lost`, and has been replaced.
+pub fn replace(lost: Score, next: Score) -> Bool {
+  change(score => if score == lost { score = next })
+}
+
 pub fn end_gesture() { @open_gesture = none }
 
 pub fn step_back() {

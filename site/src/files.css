@@ -1,0 +1,2 @@
+/* A file's name may be one long word. */
+h2 { overflow-wrap: anywhere; }

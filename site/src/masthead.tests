@@ -1,4 +1,4 @@
-import test_tabs { css, open_tab, wait }
+import test_tabs { BoundingBox, BrowserTab, css, open_blank_tab, open_tab, wait }
 import ./driving { FakeSpeaker, headline }
 import ./speaker { Speaker }
 
@@ -15,5 +15,28 @@ test "on a phone, a second press where Play was pauses the music" {
     wait(200ms)
     expect headline(tab) == expected and tab.is_visible("Record a trip")
     expect tab.bounding_box(css(".shaft")) == shaft
+  }
+}
+
+// A row can wrap differently over just a few pixels, so the narrow widths are close together.
+const widths = List.filled_by(40, i => 320 + 4 * i) + List.filled_by(30, i => 480 + 40 * i)
+
+fn places(tab: BrowserTab, width: Int) -> List<BoundingBox> {
+  tab.resize(width, 800)
+  tab.bounding_boxes(css(".masthead button, .shaft"))
+}
+
+test "at any width, playing, pausing and recording move no button on top, nor the shaft" {
+  set_time_limit(240s)
+  tab = open_blank_tab()
+  if each(false, true) { tab.add_touch_screen() }
+  tab.visit("/")
+  at_first = widths.map(width => places(tab, width))
+  for target in ["Play", "Record a trip", "Pause", "Save the trip"] {
+    tab.click(target)
+    wait(600ms)
+    for i, width in widths {
+      expect (target, width, places(tab, width)) == (target, width, copy at_first[i])
+    }
   }
 }

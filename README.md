@@ -37,6 +37,8 @@ no room to store.
   The links' ids and the order in which notes and exits were written make no difference to that.
 - The music plays on while that question is open. If the score changes meanwhile, even if it changes
   back, the answer replaces nothing and the page says why. "Download it first" still downloads.
+- At every width from 320 pixels up, starting or pausing the music, or starting or ending a
+  recording, leaves both buttons and the shaft where they were.
 - A crash of the browser may lose the last minute's edits.
 
 ## What's proved
@@ -85,6 +87,7 @@ tested:
   their pitch and their moment, and that a held chord is smooth there (synth.tests);
 - that the live sound reaches the audio device, evenly and at the chosen volume, and that a stall
   or a drifting audio clock drops or rushes no beat (test/live_sound.mjs, timing.tests);
+- that the buttons and the shaft stay put (masthead.tests, test/scrollbar.mjs);
 - editing, undo and files, and that a reload or a second tab loses no work unasked (saving.tests).
 
 The live sound is tested on the built page in Chromium, with a simulated clock and a device that
@@ -111,7 +114,7 @@ renders to memory. No test uses a real sound card, or judges the mix.
 
 ## The code
 
-It's all in site/src, apart from the test of the live sound, which is in test.
+It's all in site/src, apart from the tests of the built page, which are in test.
 
 | Job | Files |
 |-|-|

@@ -26,6 +26,8 @@
   --border: #272d4d;
 }
 
+/* The page's height changes as the music starts, and a scrollbar that came or went would move it. */
+html { scrollbar-gutter: stable; }
 body { background: var(--ink); }
 select, input:not([type]) { background-color: var(--panel); }
 

@@ -35,14 +35,20 @@ pub view Masthead() {
       <ScoreTools/>
       <Help/>
     </div>
-    <button class="record" class.recording={player.is_recording} on.click={player.record_or_stop()}>
-      <i></i>
-      if player.is_recording { "Save the trip" } else { "Record a trip" }
-    </button>
-    <button class="primary play" on.click={player.play_or_pause()}>
-      <Icon name={if player.is_playing { icons.pause } else { icons.play }}/>
-      if player.is_playing { "Pause" } else { "Play" }
-    </button>
+    <div class="transport">
+      <button
+        class="record"
+        class.recording={player.is_recording}
+        on.click={player.record_or_stop()}
+      >
+        <i></i>
+        if player.is_recording { "Save the trip" } else { "Record a trip" }
+      </button>
+      <button class="primary play" on.click={player.play_or_pause()}>
+        <Icon name={if player.is_playing { icons.pause } else { icons.play }}/>
+        if player.is_playing { "Pause" } else { "Play" }
+      </button>
+    </div>
   </header>
 }
 

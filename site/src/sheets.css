@@ -5,4 +5,4 @@ section { display: grid; gap: 8px; min-width: 0; }
 h2 { margin: 0 auto 0 0; color: var(--band); font-size: 1.1rem; }
 .hint { margin: 0; color: var(--muted-foreground); font-size: 0.8rem; }
 .trouble { color: var(--alarm); }
-.listen { min-width: 92px; }
+.listen { width: 6.6em; padding-inline: 0; white-space: nowrap; }

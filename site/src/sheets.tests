@@ -136,3 +136,13 @@ test "a link's destination, length and exit all change the route" {
   wait_for_beat(tab, 2)
   expect detail(tab) == "From the exit after beat 8, by Lift-off. Orbit arrives in 10 beats."
 }
+
+test "on a phone, Stop is just where Listen was" {
+  tab = test_tabs.open_blank_tab()
+  tab.add_touch_screen()
+  tab.visit("/")
+  tab.resize(390, 1800)
+  listen = tab.bounding_box("Listen")
+  tab.click("Listen")
+  expect tab.bounding_box("Stop") == listen
+}

@@ -64,3 +64,16 @@ test "a note or an exit that a file repeats is taken once" {
   expect Speaker.beats[0].0.size == tones.tones_of_beat(starter_score.ground.phrase, 0, 90).size
   expect json.decode<Score>(tab.stored(:local, "score") else "").ground.exits == [3, 7, 15]
 }
+
+test "a link's name in a file is trimmed, cut to the editor's limit, and never blank" {
+  tab = open_tab("/")
+  var score = copy starter_score
+  score.links[0].name = "   "
+  score.links[1].name = "  The long way up through the clouds"
+  open_file(tab, json.encode(score))
+  expect tab.count(css("dialog")) == 0
+  expect json.decode<Score>(tab.stored(:local, "score") else "").links.map(link => copy link.name)
+    == ["Link 1", "The long way up through", "Slingshot", "Cloudbreak", "Touchdown", "Re-entry"]
+  expect tab.texts(css(".band-ground > * > .name"))
+    == ["Link 1", "The long way up through", "Slingshot"]
+}

@@ -1,3 +1,4 @@
+import unicode
 import ./phrase { Note }
 import ./starter { starter_score }
 
@@ -65,4 +66,34 @@ test "any other edit makes a score differ, even one that's past the end of a phr
   }
 
   expect not is_same(edited, starter_score)
+}
+
+// Each of these is one character to a reader. A field's `maxlength` counts them as 1 to 8.
+const characters: List<Text> = ["a", " ", "\t", "\u{a0}", "é", "e\u{301}", "🚀", "👨‍👩‍👧"]
+
+type Character = Int where 0 <= it < 8
+
+fn opened_name(name: Str, position: Int) -> Text {
+  var file = copy starter_score
+  file.links[position].name = name
+  file.links[position].id = 99
+  tidied(file).links[position].name
+}
+
+test "an opened name is as much of the file's as the editor would take, or else Link N" (
+  runs: List<(Character, u8)>,
+) {
+  written = runs.flat_map(((which, count)) => List.filled(count % 16, copy characters[which]))
+  first = written.find_where(one => not unicode.trim(one).is_empty()) else written.size
+
+  // Someone types it from its first letter, until the field is full.
+  var typed = ""
+  for one in written[first..] {
+    if "{typed}{one}".utf16_size() > 24 { break }
+    typed.add(one)
+  }
+
+  position = runs.size % 6
+  expect opened_name(written.join(""), position)
+    == if typed.is_empty() { "Link {position + 1}" } else { unicode.trim(typed) }
 }

@@ -37,6 +37,9 @@ no room to store.
   The links' ids and the order in which notes and exits were written make no difference to that.
 - The music plays on while that question is open. If the score changes meanwhile, even if it changes
   back, the answer replaces nothing and the page says why. "Download it first" still downloads.
+- On opening a file, a link's name is trimmed of spaces, cut to the editor's limit of 24, and trimmed
+  again. The limit is counted as the editor's field counts it, where an emoji takes two or more, and
+  the cut is never inside a character. A blank name becomes "Link N", by its place in the file.
 - At every width from 320 pixels up, starting or pausing the music, or starting or ending a
   recording, leaves both buttons and the shaft where they were.
 - A crash of the browser may lose the last minute's edits.

@@ -1,4 +1,5 @@
 // The changes that someone can make to a score.
+import unicode
 import ./phrase { Beat, Note, Phrase, Pitch }
 import ./place { Place }
 import ./score { Band, Link, Score }
@@ -62,8 +63,9 @@ fn scale_run(destination: Phrase, is_rising: Bool) -> Phrase {
   Phrase { beats: 2, voice: destination.voice, chords: [:g_major; phrase.max_bars], notes }
 }
 
-// A file that was written elsewhere may give two links the same id. It may also repeat a note,
-// which would sound louder than it looks, or an exit, which would slow the planner.
+// A file that was written elsewhere may give two links the same id, or one a name that the editor
+// wouldn't allow. It may also repeat a note, which would sound louder than it looks, or an exit,
+// which would slow the planner.
 pub fn tidied(take score: Score) -> Score {
   for band in Band.all {
     edit written = score.loop_of(band)
@@ -73,10 +75,22 @@ pub fn tidied(take score: Score) -> Score {
 
   for i in 0..score.links.size {
     score.links[i].id = i + 1
+    score.links[i].name = fitted_name(score.links[i].name) else "Link {i + 1}"
     score.links[i].phrase.notes = each_once(score.links[i].phrase.notes)
   }
 
   score
+}
+
+// Returns none if nothing is left of it.
+fn fitted_name(written: Str) -> Text? {
+  var kept = ""
+  for character in unicode.graphemes(unicode.trim(written)) {
+    if kept.utf16_size() + character.utf16_size() > score.max_name_length { break }
+    kept.add(character)
+  }
+
+  if kept.is_empty() { none } else { unicode.trim(kept) }
 }
 
 fn each_once<T: Key + Copy>(items: [T]) -> List<T> { Set.of(items).into_list() }

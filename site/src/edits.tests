@@ -97,3 +97,10 @@ test "an opened name is as much of the file's as the editor would take, or else 
   expect opened_name(written.join(""), position)
     == if typed.is_empty() { "Link {position + 1}" } else { unicode.trim(typed) }
 }
+
+test "a name is cut between characters, even one that's too long by itself" {
+  expect opened_name("a".repeat(300), 0) == "a".repeat(24)
+  expect opened_name("a{"🚀".repeat(12)}", 0) == "a{"🚀".repeat(11)}"
+  expect opened_name("{"a".repeat(23)}e\u{301}", 0) == "a".repeat(23)
+  expect opened_name("e{"\u{301}".repeat(30)}", 5) == "Link 6"
+}

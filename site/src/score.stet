@@ -7,6 +7,9 @@ pub const max_links = 18
 pub const min_tempo = 60
 pub const max_tempo = 180
 
+// This is in UTF-16 code units, as the editor's field counts, so an emoji takes two or more.
+pub const max_name_length = 24
+
 pub type Tempo = Int where min_tempo <= it <= max_tempo
 
 pub table Band | label: Str {

@@ -37,7 +37,7 @@ pub view LinkSheet(link: Link) {
     <div class="settings">
       <NameField
         aria-label="Name"
-        maxlength="24"
+        maxlength={score.max_name_length}
         name={link.name}
         on.rename={change_link(link, it => it.name = copy value)}
       />

@@ -146,3 +146,9 @@ test "on a phone, Stop is just where Listen was" {
   tab.click("Listen")
   expect tab.bounding_box("Stop") == listen
 }
+
+test "the name's field has the limit that a file's names are cut to" {
+  tab = open_tab("/")
+  tab.click("Lift-off, to Storm")
+  expect tab.attribute("Name", "maxlength") == "24"
+}

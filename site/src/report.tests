@@ -1,5 +1,5 @@
 import test_tabs { BrowserTab, css, open_tab, role, wait }
-import ./driving { FakeSpeaker, detail, headline, wait_for_beat }
+import ./driving { FakeSpeaker, choose, detail, headline, wait_for_beat }
 import ./speaker { Speaker }
 
 with test_tabs, Speaker = FakeSpeaker {}
@@ -50,9 +50,21 @@ test "a band with no route is flagged, in the direction that lacks one" {
   expect tab.texts(css("[role=tab] .danger")) == ["2 with no route"]
   tab.click(css("[role=tab]:has(.danger)"))
   expect tab.texts(css(".verdict"))
-    == ["There's no route from Storm to Ground, or from Orbit to Ground."]
+    == ["There's no route from Storm to Ground. There's no route from Orbit to Ground."]
   expect tab.texts(css(".longest")).map(text => text == "No route")
     == [false, false, true, false, true, false]
+}
+
+test "a blank score's verdict has a sentence for each band" {
+  tab = open_tab("/")
+  choose(tab, "Start a blank score")
+  expect tab.count(css("dialog")) == 0 and tab.count(css(".cell[aria-pressed=true]")) == 0
+  tab.click(css("[role=tab]:has(.danger)"))
+  expect tab.texts(css(".verdict")) == [
+    "There's no route from Ground to Storm or Orbit. "
+      + "There's no route from Storm to Ground or Orbit. "
+      + "There's no route from Orbit to Ground or Storm.",
+  ]
 }
 
 test "the worst case can be heard" {

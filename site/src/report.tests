@@ -1,5 +1,7 @@
+import json
 import test_tabs { BrowserTab, css, open_tab, role, wait }
 import ./driving { FakeSpeaker, choose, detail, headline, wait_for_beat }
+import ./sketches { silent_link, silent_loop }
 import ./speaker { Speaker }
 
 with test_tabs, Speaker = FakeSpeaker {}
@@ -65,6 +67,34 @@ test "a blank score's verdict has a sentence for each band" {
       + "There's no route from Storm to Ground or Orbit. "
       + "There's no route from Orbit to Ground or Storm.",
   ]
+}
+
+test "whichever links there are, the verdict says once where each band can't get to" {
+  set_time_limit(120s)
+  tab = open_report()
+  pairs = Band.all.flat_map(from => Band.all.filter(to => to != from).map(to => (from, to)))
+  short = silent_loop(1, [0])
+  for bits in 0..64 {
+    linked = List.filled_by(6, i => i).filter(i => ((bits >> i) & 1) == 1).map(i => pairs[i])
+    links = linked.map(((from, to)) => silent_link(from, to, 1))
+    written = Score { tempo: 120, ground: short, storm: short, orbit: short, links }
+    tab.store(:local, "score", json.encode(written))
+
+    // With three bands, a route is one link or two.
+    var sentences = List<Text>()
+    for from in Band.all {
+      near = Band.all.filter(to => to == from or linked.has((from, to)))
+      far = Band.all.filter(to => not near.any(via => via == to or linked.has((via, to))))
+      match far {
+        [one] => sentences.push("There's no route from {from.label} to {one.label}.")
+        [one, other] =>
+          sentences.push("There's no route from {from.label} to {one.label} or {other.label}.")
+        else => {}
+      }
+    }
+
+    expect tab.texts(css(".verdict.stuck")).join("") == sentences.join(" ")
+  }
 }
 
 test "the worst case can be heard" {

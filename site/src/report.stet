@@ -26,7 +26,7 @@ fn changes_in(score: Score) -> List<Change> {
 }
 
 live changes = changes_in(studio.score)
-pub live gaps = @changes.filter(change => change.longest is none).map(change => change.name)
+pub live gaps = @changes.filter(change => change.longest is none)
 
 fn seconds(beats: Int) -> Text {
   "{(F64(beats) * ride.beat_seconds(studio.score.tempo)).to_fixed(1)} s"
@@ -62,7 +62,9 @@ pub view Report() {
 
 view Verdict() {
   if not @gaps.is_empty() {
-    <p class="verdict stuck">"There's no route from {@gaps.join(", or from ")}."</p>
+    <p class="verdict stuck">
+      {Band.all.filter_map(from => missing_routes(@gaps, from)).join(" ")}
+    </p>
   } else if @changes.max_by(change => change.longest else 0)
       is some(Change { name, longest: some(beats), .. }) {
     <p class="verdict">
@@ -71,6 +73,12 @@ view Verdict() {
       ", from {name}."
     </p>
   }
+}
+
+fn missing_routes(missing: [Change], from: Band) -> Text? {
+  ends = missing.filter(gap => gap.from == from).map(gap => gap.to.label)
+  if ends.is_empty() { return none }
+  "There's no route from {from.label} to {ends.join(" or ")}."
 }
 
 view Cell(change: Change, field: Str) {

@@ -72,10 +72,11 @@ These are proved for any score that isn't being edited.
 | Making a worst-case trip never runs forever, and gives one just when the report has a wait. | `worst_trip` |
 | Every melody note and chord is in C major. | phrase.stet |
 
-One rule is proved of the page itself, in app.stet: `studio.replace` is called only for a score that
-was found to be the example, or after the question about that very score has come back with a yes.
-That all three commands go through it, that only the right buttons give a yes, and that two scores
-are rightly found to be the same, are only tested (replacing.tests, edits.tests).
+This is proved of every handler on the page, by a claim in app.stet: the step that replaces a score
+(`studio.replace`) is taken only for a score that was found to be the example, or after the question
+about that very score has come back with a yes. It's only tested that all three commands take that
+step, that it overwrites no other score, that only the right buttons give a yes, and that two scores
+are rightly found to be the same (replacing.tests, edits.tests).
 
 The other proofs are about the files of rules. They stop at which beat of which phrase is played, and
 they say nothing of a call that panics, as one would if the beat count overflowed. The rest is only
@@ -91,6 +92,7 @@ tested:
 - that the live sound reaches the audio device, evenly and at the chosen volume, and that a stall
   or a drifting audio clock drops or rushes no beat (test/live_sound.mjs, timing.tests);
 - that the buttons and the shaft stay put (masthead.tests, test/scrollbar.mjs);
+- that the names in an opened file keep the editor's rules (edits.tests);
 - editing, undo and files, and that a reload or a second tab loses no work unasked (saving.tests).
 
 The live sound is tested on the built page in Chromium, with a simulated clock and a device that
@@ -129,7 +131,7 @@ It's all in site/src, apart from the tests of the built page, which are in test.
 | Views | app, masthead, menu, keys, shaft, scenery, conductor, timeline, chart, workbench, editor, sheets, roll, report, trips |
 
 The page uses Stet's look, data table, tabs, menus, dialog, toasts, tooltips, shortcuts, uploads,
-undo and icons. It draws its question in the dialog part's `AlertDialog`, since `confirm` has only two
-answers. It leaves out data_table's grid, since the note grid is a field of toggles to paint
-and not rows of records. It leaves out sortable, since the order of links only breaks a tie, and
-panes and zoomable, since nothing here needs to be resized or zoomed.
+undo and icons. It draws its question in the dialog part's `AlertDialog`, since `confirm` has only
+two answers. It leaves out data_table's grid, since the note grid is a field of toggles to paint and
+not rows of records. It leaves out sortable, since the order of links only breaks a tie, and panes
+and zoomable, since nothing here needs to be resized or zoomed.

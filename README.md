@@ -21,6 +21,8 @@ It's written in Stet, whose pages are experimental. It has been tried only in Ch
 - **Waits.** This gives the longest possible wait for each change of band, and can play it for you.
 - **Trips.** Record a drive, edit the score, and replay it. The chart shows the music now over the
   music as it was recorded. A trip can be downloaded as a WAV file.
+- **Export.** This lists the clips that a game needs, and what follows each one for each band.
+  "Download for a game" gives a ZIP of the clips, cues.json, the score and how-to-play.txt.
 
 The score and the trips are saved in the browser. A score can also be downloaded and opened as JSON.
 The browser asks before you leave with a recording under way, a name half typed, or work that it had
@@ -40,9 +42,28 @@ no room to store.
 - On opening a file, a link's name is trimmed of spaces, cut to the editor's limit of 24, and trimmed
   again. The limit is counted as the editor's field counts it, where an emoji takes two or more, and
   the cut is never inside a character. A blank name becomes "Link N", by its place in the file.
+  Line breaks within a name are kept, and so are the names in a score that's already saved.
 - At every width from 320 pixels up, starting or pausing the music, or starting or ending a
   recording, leaves both buttons and the shaft where they were.
 - A crash of the browser may lose the last minute's edits.
+
+### Exporting
+
+- A game that follows the cue sheet plays the very beats that the page would. Every "next" names a
+  clip in the ZIP, even for a band with no route.
+- Everything in a ZIP comes from the score as it stood when the button was pressed. Exporting changes
+  neither the score, the trips nor Undo.
+- A loop is cut after each exit within its length, and at its end, as in ground-5-8.wav. A link is one
+  clip, as in link-1-lift-off.wav: its place in the score, and then the runs of A to Z, a to z and 0 to
+  9 in its name, in lower case, joined by hyphens and cut to 24 characters, less any final hyphen.
+- A link that the page would never choose is left out, and the others keep their numbers. Neither
+  that nor a missing route stops a download, and nor does any name.
+- A clip is a 16-bit stereo WAV at 44,100 samples a second. It lasts its beats, rounded down to a
+  sample, and four seconds more. The loudest sample of all the clips is 16,000, at any volume.
+- Played in turn, a loop's clips sound like one pass of it. At other joins, such as the return to a
+  loop's top or the way into or out of a link, a held chord may waver.
+- One export runs at a time. It goes on under any tab, while the music keeps time. After Cancel or a
+  failure nothing is downloaded, the page says so, and another can start at once.
 
 ## What's proved
 

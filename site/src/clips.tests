@@ -1,0 +1,57 @@
+import ./sketches { silent_link, silent_loop }
+import ./starter { starter_score }
+
+fn files(score: Score) -> List<Text> { clips_of(score).map(clip => clip.file(score)) }
+
+fn link_files(score: Score) -> List<Text> { files(score).filter(file => file.starts_with("link")) }
+
+fn cuts(ground: Loop) -> Text {
+  files(Score { ..starter_score, ground }).filter(file => file.starts_with("ground")).join(" ")
+}
+
+test "a loop is cut after each exit within its length, and at its end" {
+  expect cuts(silent_loop(12, [3, 7, 15])) == "ground-1-4.wav ground-5-8.wav ground-9-12.wav"
+  expect cuts(silent_loop(16, [])) == "ground-1-16.wav"
+  expect cuts(silent_loop(1, [0])) == "ground-1-1.wav"
+  expect cuts(silent_loop(5, [3, 0, 3, 1]))
+    == "ground-1-1.wav ground-2-2.wav ground-3-4.wav ground-5-5.wav"
+}
+
+test "a link that's never chosen is left out, and the others keep their numbers" {
+  links: List<Link> = [
+    silent_link(:ground, :storm, 3),
+    silent_link(:ground, :storm, 2),
+    silent_link(:ground, :storm, 2),
+    silent_link(:storm, :orbit, 1, only_exit: 0),
+    silent_link(:orbit, :ground, 1),
+  ]
+  expect link_files(Score { ..starter_score, links })
+    == ["link-2-ground-to-storm.wav", "link-5-orbit-to-ground.wav"]
+}
+
+test "links with the same name, or with no letters, have files of their own" {
+  var score = copy starter_score
+  for i, name in ["../Up & Away!", "../Up & Away!", "🚀"] { score.links[i].name = name }
+  expect link_files(score)[..3] == ["link-1-up-away.wav", "link-2-up-away.wav", "link-3.wav"]
+}
+
+test "a name keeps just its ASCII letters and digits" {
+  expect slug("Two\nlines\u{a0}B_52") == "two-lines-b-52"
+  expect slug("Café İz \u{212a}m") == "caf-z-m"
+  expect slug("") == "" and slug("\u{a0}\u{a0}") == ""
+}
+
+test "a name is cut to 24 characters once it's joined, less any final hyphen" {
+  expect slug("The long way up through the clouds") == "the-long-way-up-through"
+  expect slug("x".repeat(100_000)) == "x".repeat(24)
+  expect slug("{"!".repeat(30)}a{" ".repeat(30)}b") == "a-b"
+}
+
+test "any name gives what the rule's own words do" (picks: List<u8>) {
+  pieces = ["Az", "Z", "a09", "longerword", " ", "-", "/", ":", "@", "[", "`", "\{", "é", "\n"]
+  chosen = picks.map(pick => pick % pieces.size)
+  runs = chosen.map(i => if i < 4 { pieces[i] } else { " " }).join("").lower_ascii()
+  joined = runs.words().list().join("-")
+  cut = joined.first_bytes(24)
+  expect slug(chosen.map(i => pieces[i]).join("")) == (cut.strip_suffix("-") else cut)
+}

@@ -1,6 +1,7 @@
 // Cuts a score into clips for a game. The page has nothing to decide until a clip is over.
 import ./phrase { Beat, Length }
 import ./place { Place }
+import ./planner { next_place }
 import ./score { Band, Link, Loop, Score }
 import ./waits
 
@@ -31,6 +32,20 @@ pub fn clips_of(score: Score) -> List<Clip> {
 pub fn is_left_out(score: Score, position: Int) -> Bool {
   link = score.links[position]
   waits.exit_that_takes(score, link) is none or score.links.find(link) != position
+}
+
+pub fn first_clip(score: Score, band: Band) -> Clip { clip_at(score, :in_loop(band, 0)) }
+
+pub fn next_clip(score: Score, clip: Clip, target: Band) -> Clip {
+  clip_at(score, next_place(score, clip.place_after(clip.beats - 1), target))
+}
+
+// Where the music is once this many of the clip's beats have gone.
+pub fn Clip.place_after(self, gone: Int) -> Place {
+  match @start {
+    :in_loop(band, beat) => :in_loop(band, beat + gone)
+    :in_link(link, beat) => :in_link(copy link, beat + gone)
+  }
 }
 
 fn clip_at(score: Score, start: Place) -> Clip {

@@ -57,3 +57,9 @@ select, input:not([type]) { background-color: var(--panel); }
   .shaft-area { position: static; grid-area: 2 / 1; height: 420px; }
   .work { grid-column: 1 / 3; }
 }
+
+/* All four tabs stay in sight, even with their badges. */
+@media (max-width: 480px) {
+  .work [role="tablist"] { flex-wrap: wrap; justify-content: space-between; gap: 0; }
+  .work [role="tab"] { gap: 4px; padding-inline: 3px; }
+}

@@ -158,7 +158,7 @@ test "every tab fits a phone" {
   tab = open_tab("/")
   tab.resize(360, 740)
   tab.click("Slingshot, to Orbit")
-  for name in ["Waits", "Trips", "Score"] {
+  for name in ["Waits", "Trips", "Export", "Score"] {
     tab.click(name)
     expect not tab.overflows_horizontally(css("html"))
   }
@@ -176,7 +176,7 @@ test "the music goes on in a hidden tab" {
 test "the page survives random use" {
   set_time_limit(120s)
   tab = open_tab("/")
-  tab.click(each("Score", "Waits", "Trips"))
+  tab.click(each("Score", "Waits", "Trips", "Export"))
   tab.run_random_steps(50)
 }
 
@@ -194,7 +194,7 @@ test "the car is drawn on the line between two bands when it's at that height" {
 test "whatever has a tip takes the focus, or is part of something whose own tip does" {
   tab = open_tab("/")
   tab.click("Lift-off, to Storm")
-  tab.click(each("Score", "Waits", "Trips"))
+  tab.click(each("Score", "Waits", "Trips", "Export"))
   stop = ":is(button, [tabindex='0'])[data-tip]"
   expect tab.count(css(stop)) > 0
   expect tab.count(css("[data-tip]")) == tab.count(css("{stop}, {stop} [data-tip]"))

@@ -62,15 +62,21 @@ pub view Report() {
 
 view Verdict() {
   if not @gaps.is_empty() {
-    <p class="verdict stuck">
-      {Band.all.filter_map(from => missing_routes(@gaps, from)).join(" ")}
-    </p>
+    <MissingRoutes/>
   } else if @changes.max_by(change => change.longest else 0)
       is some(Change { name, longest: some(beats), .. }) {
     <p class="verdict">
       "Every band has a route. The longest possible wait is "
       <strong>"{status.beats(beats)}, or {seconds(beats)}"</strong>
       ", from {name}."
+    </p>
+  }
+}
+
+pub view MissingRoutes() {
+  if not @gaps.is_empty() {
+    <p class="verdict stuck">
+      {Band.all.filter_map(from => missing_routes(@gaps, from)).join(" ")}
     </p>
   }
 }

@@ -69,7 +69,7 @@ fn change_link(link: Link, make_change: fn(edit Link)) {
   })
 }
 
-fn why_idle(score: Score, link: Link) -> Text? {
+pub fn why_idle(score: Score, link: Link) -> Text? {
   if waits.exit_that_takes(score, link) is not none { return none }
   if score.loop_of(link.from).exits.any(exit => score.can_leave(link, exit)) {
     return "This link is never chosen, since another way to {link.to.label} is always as soon."

@@ -17,6 +17,18 @@ pub fn silent_link(from: Band, to: Band, beats: Length, only_exit: Beat? = none)
 // At this tempo, a beat is ten ticks.
 pub const steady_score = Score { ..starter_score, tempo: 120 }
 
+// This is cut into as many clips as a score can be.
+pub fn most_clips() -> Score {
+  written = silent_loop(16, List.filled_by(16, beat => Beat(beat)))
+  links = List.filled_by(18, i => Link {
+    ..silent_link(Band.all[i % 3], Band.all[(i + 1) % 3], 16, only_exit: i / 3),
+    id: i + 1,
+    name: "W".repeat(24),
+  })
+
+  Score { tempo: 60, ground: written, storm: written, orbit: written, links }
+}
+
 // The altitudes of an elevator that spends so many ticks in each band.
 pub fn stays(stops: [(Band, Int)]) -> List<Altitude> {
   stops.flat_map(((band, ticks)) => List.filled(ticks, middle_of(band)))

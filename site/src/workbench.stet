@@ -1,6 +1,7 @@
 // The tabs below the timeline.
 import widgets/tabs
 import ./editor { Editor }
+import ./export_tab { ExportTab }
 import ./library
 import ./report { Report }
 import ./studio
@@ -10,6 +11,7 @@ table Bench | label: Str {
   writing   | "Score"
   checking  | "Waits"
   replaying | "Trips"
+  exporting | "Export"
 }
 
 pub view Workbench() {
@@ -48,6 +50,7 @@ pub view Workbench() {
         :writing => <Editor/>
         :checking => <Report/>
         :replaying => <Trips/>
+        :exporting => <ExportTab/>
       }
     </tabs.Panel>
   </div>

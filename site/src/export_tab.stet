@@ -1,0 +1,61 @@
+// Shows what a game would be given.
+import fields
+import unicode
+import extra/data_table
+import ./clips
+import ./cues { Cue }
+import ./report { MissingRoutes }
+import ./score { Band, Score }
+import ./sheets
+import ./studio
+
+// A band's field has the clip that's next for that band.
+data Row { clip: Text, beats: Int, ground: Text, storm: Text, orbit: Text }
+
+Row is fields.Fields
+
+fn row_of(cue: Cue) -> Row {
+  Row {
+    clip: stem(cue.file),
+    beats: cue.beats,
+    ground: stem(cue.next.ground),
+    storm: stem(cue.next.storm),
+    orbit: stem(cue.next.orbit),
+  }
+}
+
+fn stem(file: Str) -> Text { file.replace(".wav", "") }
+
+pub view ExportTab() {
+  live columns = [
+    data_table.column("clip", "Clip", sortable: false),
+    data_table.column("beats", "Beats", sortable: false),
+  ] + Band.all.map(band => data_table.column(band.name, "Next for {band.label}", sortable: false))
+  live rows = cues.sheet_of(studio.score).clips.map(cue => row_of(cue))
+  live table = data_table.table(@rows, row => row.clip, @columns, query: data_table.Query {
+    page_size: @rows.size,
+  })
+
+  <div class="export">
+    <MissingRoutes/>
+    for i, notice in left_out(studio.score) key i { <p class="left-out">{notice}</p> }
+    <data_table.Table table={@table} label="Clips" class="in-pane"/>
+    <p class="note">
+      "A loop is cut at its exits, and a link is one clip. When a clip's beats are over, "
+      "a game lets it ring on, and starts the next one for the band that it's in by then."
+    </p>
+  </div>
+}
+
+// Links may share a name, or have a blank one, so each is given its number too.
+fn left_out(score: Score) -> List<Text> {
+  var notices = List<Text>()
+  for i, link in score.links {
+    if not clips.is_left_out(score, i) { continue }
+    name = if unicode.trim(link.name).is_empty() { "A link with no name" } else { link.name }
+    reason = sheets.why_idle(score, link) else "It's the same as an earlier link."
+    notices.push("{name} is left out (link {i + 1}). {reason}")
+  }
+
+  notices
+}

@@ -1,0 +1,78 @@
+import test_tabs { BrowserTab, css, open_tab, role }
+import ./cues { example_rows }
+import ./driving { FakeSpeaker, open_with }
+import ./score { Link }
+import ./sketches
+import ./speaker { Speaker }
+import ./starter { starter_score }
+
+with test_tabs, Speaker = FakeSpeaker {}
+
+fn rows_shown(tab: BrowserTab) -> List<Text> {
+  tab.texts(css(".export tbody :is(th, td)")).chunks(5).map(cells => cells.join(" "))
+}
+
+fn warnings(tab: BrowserTab) -> List<Text> { tab.texts(css(".export :is(.verdict, .left-out)")) }
+
+test "the tab lists the example's clips, and keeps up with edits" {
+  tab = open_tab("/")
+  tab.click("Lift-off, to Storm")
+  tab.type("Length", "6")
+  tab.click("Export")
+  expect rows_shown(tab)[0] == "ground-1-4 4 ground-5-8 ground-5-8 ground-5-8"
+  tab.click("Undo")
+  expect rows_shown(tab) == example_rows and warnings(tab).is_empty()
+}
+
+test "a link that's left out is named" {
+  tab = open_tab("/")
+  tab.type("Length", "12")
+  tab.click("Export")
+  expect warnings(tab) == [
+    "Slingshot is left out (link 3). This link can't be played, since Ground has no exit after beat 16.",
+  ]
+  expect rows_shown(tab).size == 12 and rows_shown(tab)[9] == example_rows[10]
+}
+
+test "a link that's left out can be told by its number, whatever its name" {
+  var score = copy starter_score
+  score.links.push(Link { ..score.links[0], id: 7, name: "\u{a0}" })
+  score.links.push(score.links[0])
+  tab = open_with(score)
+  tab.click("Export")
+  expect warnings(tab) == [
+    "A link with no name is left out (link 7). This link is never chosen, since another way to Storm is always as soon.",
+    "Lift-off is left out (link 8). It's the same as an earlier link.",
+  ]
+}
+
+test "missing routes are given in the report's words" {
+  tab = open_tab("/")
+  tab.click("Touchdown, to Ground")
+  tab.click("Delete this link")
+  tab.click("Export")
+  expect warnings(tab)
+    == ["There's no route from Storm to Ground. There's no route from Orbit to Ground."]
+  expect rows_shown(tab)[5] == "orbit-1-8 8 orbit-9-16 link-5-re-entry orbit-9-16"
+}
+
+test "all of the most clips are listed" {
+  tab = open_with(sketches.most_clips())
+  tab.click("Export")
+  expect rows_shown(tab).size == 66
+}
+
+test "long names and warnings fit at any width, and so do the four tabs" {
+  var score = sketches.most_clips()
+  score.links[2].name = "W".repeat(300)
+  score.orbit.exits = []
+  tab = open_with(score)
+  tab.click("Export")
+  for width in [320, 390, 700, 900, 1280] {
+    tab.resize(width, 800)
+    too_wide = ["html", "[role=tablist]", ".export :has(> table)"].filter(
+      part => tab.overflows_horizontally(css(part))
+    )
+    expect (width, too_wide.join(", ")) == (width, "")
+  }
+}

@@ -19,8 +19,8 @@ pub fn figure(tab: BrowserTab, selector: Str, attribute: Str) -> Text {
   (text.replace("%", "").to_float() else panic("it's a number")).to_fixed(1)
 }
 
-pub fn open_with(score: Score) -> BrowserTab {
-  tab = open_blank_tab()
+pub fn open_with(score: Score, browser: Str = "tab") -> BrowserTab {
+  tab = open_blank_tab(browser: browser)
   tab.store(:local, "score", json.encode(score))
   tab.visit("/")
   tab

@@ -1,9 +1,11 @@
-// Shows what a game would be given.
+// Shows what a game would be given, and offers it as a ZIP.
 import fields
+import icons { Icon }
 import unicode
 import extra/data_table
 import ./clips
 import ./cues { Cue }
+import ./exporter
 import ./report { MissingRoutes }
 import ./score { Band, Score }
 import ./sheets
@@ -37,12 +39,29 @@ pub view ExportTab() {
   })
 
   <div class="export">
+    <Controls/>
     <MissingRoutes/>
     for i, notice in left_out(studio.score) key i { <p class="left-out">{notice}</p> }
     <data_table.Table table={@table} label="Clips" class="in-pane"/>
     <p class="note">
       "A loop is cut at its exits, and a link is one clip. When a clip's beats are over, "
       "a game lets it ring on, and starts the next one for the band that it's in by then."
+    </p>
+  </div>
+}
+
+view Controls() {
+  <div class="controls">
+    <button class="primary" aria-busy={exporter.download.running} on.click={exporter.download(studio.score)}>
+      <Icon name={icons.download}/>
+      "Download for a game"
+    </button>
+    <p role="status">
+      if exporter.download.running {
+        "{exporter.clips_done} of {exporter.clip_count} clips done"
+      } else {
+        "One ZIP has these clips, their cue sheet, the score and a guide to playing them."
+      }
     </p>
   </div>
 }

@@ -8,14 +8,16 @@ import ./score { Score }
 import ./starter { starter_score }
 import ./studio
 
+pub const score_file_name = "space-elevator-score.json"
+
 type Answer = download_first | replace | cancel
 
 var question: Text? = none
 var answer: Answer? = none
 
-pub fn download_score() {
-  Files.download(File([json.pretty(json.encode(studio.score))], "space-elevator-score.json"))
-}
+pub fn score_text(score: Score) -> Text { json.pretty(json.encode(score)) }
+
+pub fn download_score() { Files.download(File([score_text(studio.score)], score_file_name)) }
 
 pub action open_score(file: File) {
   queue if running

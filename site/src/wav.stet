@@ -6,6 +6,10 @@ const bytes_per_frame = 4
 const loudest_sample = 30_000.0
 
 pub fn encode(left: [F32], right: [F32], sample_rate: u32) -> List<u8> {
+  encode_scaled(left, right, sample_rate, loudest_sample / max(max(peak(left), peak(right)), 0.001))
+}
+
+pub fn encode_scaled(left: [F32], right: [F32], sample_rate: u32, gain: F64) -> List<u8> {
   require left.size == right.size
 
   size = u32(left.size * bytes_per_frame)
@@ -23,7 +27,6 @@ pub fn encode(left: [F32], right: [F32], sample_rate: u32) -> List<u8> {
   file.extend("data")
   file.put_le32(size)
 
-  gain = loudest_sample / max(max(peak(left), peak(right)), 0.001)
   for i in 0..left.size {
     file.put_le16(sample_bits(left[i], gain))
     file.put_le16(sample_bits(right[i], gain))
@@ -32,7 +35,7 @@ pub fn encode(left: [F32], right: [F32], sample_rate: u32) -> List<u8> {
   file
 }
 
-fn peak(samples: [F32]) -> F64 {
+pub fn peak(samples: [F32]) -> F64 {
   var loudest = 0.0
   for sample in samples { loudest = max(loudest, F64(sample).abs()) }
   loudest

@@ -51,14 +51,34 @@ pub view ExportTab() {
 }
 
 view Controls() {
+  fn cancel() {
+    exporter.cancel()
+    Window.focus("download-for-a-game")
+  }
+
   <div class="controls">
-    <button class="primary" aria-busy={exporter.download.running} on.click={exporter.download(studio.score)}>
+    <button
+      id="download-for-a-game"
+      class="primary"
+      aria-busy={exporter.download.running}
+      on.click={exporter.download(studio.score)}
+    >
       <Icon name={icons.download}/>
       "Download for a game"
     </button>
-    <p role="status">
+    if exporter.download.running {
+      <button on.click={cancel()}>"Cancel"</button>
+      <progress
+        aria-label="Clips done"
+        max={exporter.clip_count}
+        value={exporter.clips_done}
+      ></progress>
+    }
+    <p>
       if exporter.download.running {
         "{exporter.clips_done} of {exporter.clip_count} clips done"
+      } else if exporter.last_outcome is some(outcome) {
+        {outcome}
       } else {
         "One ZIP has these clips, their cue sheet, the score and a guide to playing them."
       }

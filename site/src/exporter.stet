@@ -20,16 +20,32 @@ data NoWorker {}
 pub var clips_done = 0
 pub var clip_count = 0
 
+// This stays until the next export, since its toast may go unseen.
+pub var last_outcome: Text? = none
+
 // The score is a copy, so no later edit reaches the ZIP.
 pub action download(score: Score) {
   skip if running
 
-  zip = await pack(score) catch _ {
-    toasts.show("The export failed, so nothing was downloaded.", kind: :error)
-    return
+  @last_outcome = none
+
+  // A browser that's short of memory may throw from any call, which is a panic here.
+  await tasks.isolated(() => Files.download(await pack(score))) catch _ {
+    return announce("The export failed, so nothing was downloaded. You can try again.", :error)
   }
 
-  Files.download(zip)
+  announce("Exported {@clip_count} clips in {zip_name}.", :success)
+}
+
+pub fn cancel() {
+  if not download.running { return }
+  download.stop()
+  announce("The export was canceled, so nothing was downloaded.", :info)
+}
+
+fn announce(outcome: Str, kind: toasts.Kind) {
+  @last_outcome = outcome
+  toasts.show(outcome, kind: kind)
 }
 
 // There can be 50 million samples, so a worker keeps them and does the sums.

@@ -1,6 +1,6 @@
-import test_tabs { css, open_tab }
+import test_tabs { BrowserTab, becomes_true, css, open_tab, wait }
 import ./cues { example_rows, rows_of }
-import ./driving { FakeSpeaker, choose, open_with }
+import ./driving { FakeSpeaker, beat_count, choose, open_with }
 import ./listening
 import ./phrase { Note }
 import ./sketches
@@ -149,4 +149,67 @@ test "a clip starts on its first beat, and has only its own beats' notes" {
       )
   )
   expect first_heard == [none, 0, none, 6500]
+}
+
+fn status(tab: BrowserTab) -> Text { tab.texts(css(".export .controls p")).join("") }
+
+test "edits that are made meanwhile don't reach the ZIP, and the music goes on" {
+  set_time_limit(120s)
+  tab = open_tab("/")
+  tab.click("Play")
+  start_export(tab)
+  tab.type("Tempo", "90")
+  tab.click("Score")
+  tab.click("Slingshot, to Orbit")
+  tab.click("Delete this link")
+  expect becomes_true(10s, () => tab.texts(css("[role=tab] .badge")).has("5/13"))
+  expect tab.downloads().is_empty()
+  expect_the_example(arrival(tab))
+  driving.wait_for_beat(tab, 4)
+  expect Speaker.beats.size == 4
+  tab.click("Export")
+  expect tab.count(css(".export tbody tr")) == 12 and tab.downloads().size == 1
+  expect status(tab) == "Exported 13 clips in space-elevator-music.zip."
+}
+
+test "nor do another tab's" {
+  set_time_limit(120s)
+  tab = open_tab("/")
+  start_export(tab)
+  tab.store(:local, "score", json.encode(Score { ..starter_score, tempo: 60, links: [] }))
+  expect tab.count(css(".export tbody tr")) == 7 and tab.downloads().is_empty()
+  expect_the_example(arrival(tab))
+}
+
+test "after Cancel at any stage, only the next export arrives" {
+  set_time_limit(120s)
+  tab = open_tab("/")
+  start_export(tab)
+  done = each(0, 5, 13)
+  expect becomes_true(10s, () => status(tab) == "{done} of 13 clips done")
+  tab.click("Cancel")
+  expect status(tab) == "The export was canceled, so nothing was downloaded."
+  expect tab.is_focused("Download for a game") and not tab.is_visible("Cancel")
+  tab.type("Tempo", "120")
+  tab.click("Download for a game")
+  expect status(tab) == "0 of 13 clips done"
+  wait(10s)
+  zip = arrival(tab)
+  expect zip.sheet().tempo == 120 and zip.length("ground-1-4.wav") == 264_600
+}
+
+test "a second press starts nothing, and exporting changes neither the score, the trips nor Undo" {
+  set_time_limit(120s)
+  tab = open_tab("/")
+  tab.click("Exit after beat 1")
+  tab.click("Undo")
+  saved = (tab.stored(:local, "score"), tab.stored(:local, "trips"))
+  start_export(tab)
+  expect becomes_true(10s, () => status(tab) == "5 of 13 clips done")
+  tab.press_in("Download for a game", "enter")
+  expect status(tab) == "5 of 13 clips done"
+  wait(10s)
+  expect arrival(tab).files.size == 16
+  expect (tab.stored(:local, "score"), tab.stored(:local, "trips")) == saved
+  expect tab.is_disabled("Undo") and not tab.is_disabled("Redo")
 }

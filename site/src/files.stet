@@ -17,7 +17,9 @@ var answer: Answer? = none
 
 pub fn score_text(score: Score) -> Text { json.pretty(json.encode(score)) }
 
-pub fn download_score() { Files.download(File([score_text(studio.score)], score_file_name)) }
+pub fn download_score() {
+  Files.download(File([score_text(studio.score)], score_file_name))
+}
 
 pub action open_score(file: File) {
   queue if running

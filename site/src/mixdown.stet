@@ -61,11 +61,22 @@ fn render_piece(score: Score, places: [Place], start: Int, rests: Int) -> AudioB
   context = OfflineAudioContext(2, size, sample_rate)
   synth = Synth(context, context.destination, origin: F64(start) / F64(sample_rate))
   for i, place in places {
+    await give_way()
     beat = tones.tones_of_beat(place.phrase(score), place.beat(), score.tempo)
     synth.play(beat, F64(rests + i) * ride.beat_seconds(score.tempo))
   }
 
   await context.start_rendering()
+}
+
+// Lets the live music have its turn. This isn't a sleep, since a hidden tab's timers can be slowed
+// to one a minute.
+fn give_way() {
+  channel = MessageChannel()
+  channel.port1.start()
+  channel.port2.post_message(none)
+  _ = await channel.port1.next_message()
+  channel.port1.close()
 }
 
 // A piece's rests come before the mix, and rounding can leave its last sample past the end.

@@ -30,7 +30,9 @@ pub fn arrival(tab: BrowserTab) -> Unpacked {
   Unpacked { files }
 }
 
-pub fn Unpacked.file(self, name: Str) -> [u8] { @files.get(name) else panic("the ZIP has that file") }
+pub fn Unpacked.file(self, name: Str) -> [u8] {
+  @files.get(name) else panic("the ZIP has that file")
+}
 
 pub fn Unpacked.sheet(self) -> CueSheet { json.decode_strict<CueSheet>(@file("cues.json")) }
 

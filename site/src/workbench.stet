@@ -2,6 +2,7 @@
 import widgets/tabs
 import ./editor { Editor }
 import ./export_tab { ExportTab }
+import ./exporter
 import ./library
 import ./report { Report }
 import ./studio
@@ -42,6 +43,11 @@ pub view Workbench() {
         }
         if tab == :replaying {
           <span class="badge" aria-hidden="true">{library.trips.size}</span>
+        }
+        if tab == :exporting and exporter.download.running {
+          <span class="badge" aria-hidden="true">
+            "{exporter.clips_done}/{exporter.clip_count}"
+          </span>
         }
       }
     </tabs.Tabs>

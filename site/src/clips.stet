@@ -9,19 +9,66 @@ const max_slug_length = 24
 
 pub data Clip { start: Place, beats: Length }
 
+// A loop's clip runs from one cut to the next. A link's is all of a link that's sometimes chosen.
+pub spec fn is_clip(score: Score, clip: Clip) -> Bool {
+  match clip.start {
+    :in_loop(band, first) => is_cut(score.loop_of(band), first)
+      and is_cut(score.loop_of(band), first + clip.beats)
+      and every beat in first + 1..first + clip.beats { not is_cut(score.loop_of(band), beat) }
+    :in_link(link, first) => first == 0
+      and clip.beats == link.phrase.beats
+      and score.links.has(link)
+      and waits.exit_that_takes(score, link) is not none
+  }
+}
+
+spec fn is_cut(written: Loop, beats_gone: Int) -> Bool {
+  beats_gone == 0
+    or beats_gone == written.phrase.beats
+    or (0 < beats_gone < written.phrase.beats and written.has_exit(beats_gone - 1))
+}
+
 // The loops' clips come first, by band and beat, and then the links'.
 pub fn clips_of(score: Score) -> List<Clip> {
-  var clips = List<Clip>()
-  for band in Band.all {
-    written = score.loop_of(band)
-    for beat in 0..written.phrase.beats {
-      if beat == 0 or written.has_exit(beat - 1) {
-        clips.push(clip_at(score, :in_loop(band, beat)))
-      }
-    }
+  claim every clip: Clip { result.has(clip) == is_clip(score, clip) }
+
+  loop_clips(score, :ground)
+    + loop_clips(score, :storm)
+    + loop_clips(score, :orbit)
+    + link_clips(score)
+}
+
+fn loop_clips(score: Score, band: Band) -> List<Clip> {
+  claim every clip: Clip {
+    result.has(clip) == (is_clip(score, clip) and clip.start.is_in(band))
   }
 
+  written = score.loop_of(band)
+  var clips = List<Clip>()
+  for beat in 0..written.phrase.beats {
+    invariant every clip: Clip {
+      clips.has(clip)
+        == (is_clip(score, clip) and clip.start.is_in(band) and clip.start.beat() < beat)
+    }
+
+    if beat == 0 or written.has_exit(beat - 1) { clips.push(clip_at(score, :in_loop(band, beat))) }
+  }
+
+  clips
+}
+
+fn link_clips(score: Score) -> List<Clip> {
+  claim every clip: Clip {
+    result.has(clip) == (is_clip(score, clip) and clip.start is :in_link(_, _))
+  }
+
+  var clips = List<Clip>()
   for i, link in score.links {
+    invariant every clip: Clip {
+      clips.has(clip)
+        == (is_clip(score, clip) and clip.start is :in_link(seen, _) and score.links[..i].has(seen))
+    }
+
     if not is_left_out(score, i) { clips.push(clip_at(score, :in_link(link, 0))) }
   }
 
@@ -34,10 +81,29 @@ pub fn is_left_out(score: Score, position: Int) -> Bool {
   waits.exit_that_takes(score, link) is none or score.links.find(link) != position
 }
 
-pub fn first_clip(score: Score, band: Band) -> Clip { clip_at(score, :in_loop(band, 0)) }
+pub fn first_clip(score: Score, band: Band) -> Clip {
+  claim is_clip(score, result) and result.start == :in_loop(band, 0)
+
+  clip_at(score, :in_loop(band, 0))
+}
 
 pub fn next_clip(score: Score, clip: Clip, target: Band) -> Clip {
-  clip_at(score, next_place(score, clip.place_after(clip.beats - 1), target))
+  claim if is_clip(score, clip) {
+    is_clip(score, result)
+      and result.start == next_place(score, clip.place_after(clip.beats - 1), target)
+  }
+
+  last = clip.place_after(clip.beats - 1)
+  proof waits.nothing_else_is_heard(score, last, target)
+  clip_at(score, next_place(score, last, target))
+}
+
+// Wherever the elevator goes during a clip, the page plays the rest of that clip too. With the
+// claims of `first_clip` and `next_clip`, this keeps a game on the page's beat for the whole of any
+// drive.
+pub proof fn page_plays_on(score: Score, clip: Clip, gone: Int, target: Band) {
+  require is_clip(score, clip) and 0 < gone < clip.beats
+  claim next_place(score, clip.place_after(gone - 1), target) == clip.place_after(gone)
 }
 
 // Where the music is once this many of the clip's beats have gone.
@@ -49,6 +115,12 @@ pub fn Clip.place_after(self, gone: Int) -> Place {
 }
 
 fn clip_at(score: Score, start: Place) -> Clip {
+  claim if start is :in_loop(band, beat)
+      and beat < score.loop_of(band).phrase.beats
+      and is_cut(score.loop_of(band), beat) {
+    is_clip(score, result)
+  }
+
   match start {
     :in_loop(band, beat) => Clip { start, beats: beats_until_cut(score.loop_of(band), beat) }
     :in_link(link, _) => Clip { start, beats: link.phrase.beats }

@@ -55,3 +55,9 @@ test "any name gives what the rule's own words do" (picks: List<u8>) {
   cut = joined.first_bytes(24)
   expect slug(chosen.map(i => pieces[i]).join("")) == (cut.strip_suffix("-") else cut)
 }
+
+test "no two clips share a file, even if the links' names are numbers" (names: [u8; 18]) {
+  var score = sketches.most_clips()
+  for i, name in names { score.links[i].name = ["", "1", "1 1", "11"][name % 4] }
+  expect Set.of(files(score)).size == 66
+}

@@ -13,14 +13,59 @@ pub data CueSheet { tempo: Tempo, start: ByBand, clips: List<Cue> }
 pub CueSheet is Json
 
 pub fn sheet_of(score: Score) -> CueSheet {
+  claim result.tempo == score.tempo and result.clips.size == clips_of(score).size
+  claim every band: Band {
+    result.start.file_for(band) == first_clip(score, band).file(score)
+  }
+
+  claim every i, clip in clips_of(score) {
+    result.clips[i].file == clip.file(score)
+      and result.clips[i].beats == clip.beats
+      and every band: Band {
+        result.clips[i].next.file_for(band) == next_clip(score, clip, band).file(score)
+      }
+  }
+
+  // A game is never sent to a clip that isn't there.
+  claim every band: Band {
+    any cue in result.clips { cue.file == result.start.file_for(band) }
+  }
+
+  claim every from in result.clips {
+    every band: Band {
+      any cue in result.clips { cue.file == from.next.file_for(band) }
+    }
+  }
+
+  wanted = clips_of(score)
+  listed = wanted.map(clip => cue_of(score, clip))
+  prove every clip in wanted {
+    any cue in listed { cue.file == clip.file(score) }
+  }
+
+  prove every i in 0..listed.size {
+    every band: Band {
+      any clip in wanted { clip.file(score) == listed[i].next.file_for(band) }
+    }
+  }
+
   CueSheet {
     tempo: score.tempo,
     start: by_band(band => first_clip(score, band).file(score)),
-    clips: clips_of(score).map(clip => cue_of(score, clip)),
+    clips: listed,
   }
 }
 
 fn cue_of(score: Score, clip: Clip) -> Cue {
+  claim result.file == clip.file(score)
+  claim every band: Band {
+    result.next.file_for(band) == next_clip(score, clip, band).file(score)
+  }
+
+  claim every band: Band {
+    if clips.is_clip(score, clip) { clips_of(score).has(next_clip(score, clip, band)) }
+  }
+
   Cue {
     file: clip.file(score),
     beats: clip.beats,

@@ -11,6 +11,7 @@ import ./cues
 import ./files
 import ./mixdown
 import ./score { Score }
+import ./studio
 
 const zip_name = "space-elevator-music.zip"
 const how_to_play: Str = embed "how-to-play.txt"
@@ -50,6 +51,10 @@ fn announce(outcome: Str, kind: toasts.Kind) {
 
 // There can be 50 million samples, so a worker keeps them and does the sums.
 fn pack(score: Score) -> File {
+  // It can neither see a later edit nor make one.
+  claim never uses studio.score
+  claim never uses Storage
+
   wanted = clips.clips_of(score)
   (@clips_done, @clip_count) = (0, wanted.size)
   local_time = Clock.now() + (locale.utc_offset(Clock.now()) else 0s)

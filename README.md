@@ -12,6 +12,8 @@ It's written in Stet, whose pages are experimental. It has been tried only in Ch
     stet test --scripts    # runs the tests, some of which need Chromium and node
     stet release           # writes the site to site/dist
 
+slow/largest_export.mjs takes two minutes on an idle machine, and its top says how to run it.
+
 ## Using it
 
 - **Drive.** Drag the car, click a band's name, or hold W or S. The timeline shows what the music
@@ -64,6 +66,8 @@ no room to store.
   loop's top or the way into or out of a link, a held chord may waver.
 - One export runs at a time. It goes on under any tab, while the music keeps time. After Cancel or a
   failure nothing is downloaded, the page says so, and another can start at once.
+- A ZIP isn't compressed, and its files are dated by the device's clock. The largest is about 106 MB,
+  and takes about a minute to make. Closing or reloading the page ends an export without asking.
 
 ## What's proved
 
@@ -91,6 +95,9 @@ These are proved for any score that isn't being edited.
 | The frames from which a trip's chart and figures are made keep the rules above, for any drive. | `follow` |
 | The beats that are chosen for a trip's WAV file are those same beats, and then only the rest of an unfinished link and its landing. | `places_played` |
 | Making a worst-case trip never runs forever, and gives one just when the report has a wait. | `worst_trip` |
+| The clips are just the stretches of each loop from one cut to the next, and the links that the page sometimes chooses. | `clips_of` |
+| A game's first clip begins where the page would. Wherever the elevator goes, the page plays on to the end of a clip, and then goes to the first beat of the next clip for that band. | `first_clip`, `page_plays_on`, `next_clip` |
+| The cue sheet has the score's tempo, and those clips' files, beats and next clips. Every "start" and "next" names a file that it lists. That a file's name is right, and belongs to one clip alone, is only tested. | `sheet_of` |
 | Every melody note and chord is in C major. | phrase.stet |
 
 This is proved of every handler on the page, by a claim in app.stet: the step that replaces a score
@@ -98,6 +105,9 @@ This is proved of every handler on the page, by a claim in app.stet: the step th
 about that very score has come back with a yes. It's only tested that all three commands take that
 step, that it overwrites no other score, that only the right buttons give a yes, and that two scores
 are rightly found to be the same (replacing.tests, edits.tests).
+
+The compiler checks that the code that makes a ZIP (`pack`) neither reads the live score nor uses the
+browser's storage. That it's given the score as it stood at the press is only tested (exporter.tests).
 
 The other proofs are about the files of rules. They stop at which beat of which phrase is played, and
 they say nothing of a call that panics, as one would if the beat count overflowed. The rest is only
@@ -112,6 +122,12 @@ tested:
   their pitch and their moment, and that a held chord is smooth there (synth.tests);
 - that the live sound reaches the audio device, evenly and at the chosen volume, and that a stall
   or a drifting audio clock drops or rushes no beat (test/live_sound.mjs, timing.tests);
+- the clips' names and order, and a whole drive by a game that reads cues.json (clips.tests,
+  cues.tests);
+- what's in a ZIP, the clips' length and scale, that a loop's clips add up to a trip's sound, and
+  Cancel and failures (exporter.tests, zip_file.tests, test/export.mjs);
+- that the music keeps time while the largest score is exported (slow/largest_export.mjs, which goes
+  by the real clock, and isn't run with the others);
 - that the buttons and the shaft stay put (masthead.tests, test/scrollbar.mjs);
 - that the names in an opened file keep the editor's rules (edits.tests);
 - editing, undo and files, and that a reload or a second tab loses no work unasked (saving.tests).
@@ -147,12 +163,14 @@ It's all in site/src, apart from the tests of the built page, which are in test.
 | The score | phrase, score, edits, starter |
 | The rules | place, planner, ride, performance, waits, elevator |
 | What a journey did | journey, events, stretches, trip, samples, rehearsal, status |
-| State | studio, player, library, selection, audition, files, unsaved |
+| For a game | clips, cues, bundle, zip_file, how-to-play.txt |
+| State | studio, player, library, selection, audition, files, unsaved, exporter |
 | Sound | tones, synth, timing, speaker, mixdown, wav |
-| Views | app, masthead, menu, keys, shaft, scenery, conductor, timeline, chart, workbench, editor, sheets, roll, report, trips |
+| Views | app, masthead, menu, keys, shaft, scenery, conductor, timeline, chart, workbench, editor, sheets, roll, report, trips, export_tab |
 
 The page uses Stet's look, data table, tabs, menus, dialog, toasts, tooltips, shortcuts, uploads,
 undo and icons. It draws its question in the dialog part's `AlertDialog`, since `confirm` has only
 two answers. It leaves out data_table's grid, since the note grid is a field of toggles to paint and
 not rows of records. It leaves out sortable, since the order of links only breaks a tie, and panes
-and zoomable, since nothing here needs to be resized or zoomed.
+and zoomable, since nothing here needs to be resized or zoomed. It writes its own ZIP, since this
+copy of Stet has no library for that.

@@ -66,7 +66,7 @@ no room to store.
   loop's top or the way into or out of a link, a held chord may waver.
 - One export runs at a time. It goes on under any tab, while the music keeps time. After Cancel or a
   failure nothing is downloaded, the page says so, and another can start at once.
-- A ZIP isn't compressed, and its files are dated by the device's clock. The largest is about 106 MB,
+- A ZIP isn't compressed, and its files are dated by the device's clock. The largest is about 107 MB,
   and takes about a minute to make. Closing or reloading the page ends an export without asking.
 
 ## What's proved

@@ -1,5 +1,6 @@
 #!/usr/bin/env node
-// Exports the largest score while it plays, by the real clock, so it needs a machine that's idle.
+// Exports the largest score while it's played, driven and edited. It goes by the real clock, so it
+// needs a machine that's idle.
 //
 //     stet build && SITE=site/tmp/site slow/largest_export.mjs
 import assert from "node:assert/strict";
@@ -27,6 +28,8 @@ async function playAndExport() {
     return setValueAtTime.call(this, value, at);
   };
 
+  await desk.click("Exit after beat 16");
+  await desk.click("Undo");
   await desk.click("Export");
   await desk.click("Play");
   await desk.pause(3000);
@@ -37,7 +40,11 @@ async function playAndExport() {
     .observe({ type: "longtask" });
   const began = performance.now();
   await desk.click("Download for a game");
-  await desk.click("Go to Orbit");
+  const meanwhile = ["Go to Orbit", "Redo", "Undo", "Score", "Redo", "Export", "Go to Storm", "Undo"];
+  for (const label of [...meanwhile, ...meanwhile]) {
+    await desk.pause(1130);
+    await desk.click(label);
+  }
   const outcome = await desk.outcome();
   const seconds = (performance.now() - began) / 1000;
   await desk.pause(2000);
@@ -56,6 +63,6 @@ for (const tempo of [60, 180]) {
     const step = 30 / tempo;
     const gaps = kicks.slice(1).map((at, i) => at - kicks[i]);
     assert.deepEqual(gaps.filter((gap) => Math.abs(gap - step) > 0.001), []);
-    assert.ok(gaps.length * step > seconds);
+    assert.ok(gaps.length * step > seconds, `only ${kicks.length} kicks were heard`);
   });
 }

@@ -60,6 +60,7 @@ export async function openBrowser(site) {
 
   return {
     // Loads the page afresh with `setup` run first, and returns the value of `expression` there.
+    // That counts as a user's gesture, so the page may make sound.
     async visit(setup, expression) {
       const { targetId } = await send("Target.createTarget", { url: "about:blank" });
       const { sessionId } = await send("Target.attachToTarget", { targetId, flatten: true });
@@ -70,7 +71,7 @@ export async function openBrowser(site) {
       await loaded;
       const { result, exceptionDetails } = await send(
         "Runtime.evaluate",
-        { expression, awaitPromise: true, returnByValue: true },
+        { expression, awaitPromise: true, returnByValue: true, userGesture: true },
         sessionId,
       );
       await send("Target.closeTarget", { targetId });

@@ -47,6 +47,7 @@ no room to store.
   Line breaks within a name are kept, and so are the names in a score that's already saved.
 - At every width from 320 pixels up, starting or pausing the music, or starting or ending a
   recording, leaves both buttons and the shaft where they were.
+- At every width from 320 pixels up, a link's Delete button is beside Listen.
 - A crash of the browser may lose the last minute's edits.
 
 ### Exporting
@@ -56,9 +57,14 @@ no room to store.
 - Everything in a ZIP comes from the score as it stood when the button was pressed. Exporting changes
   neither the score, the trips nor Undo.
 - A loop is cut after each exit within its length, and at its end, as in ground-5-8.wav. A link is one
-  clip, as in link-1-lift-off.wav: its place in the score, and then the runs of A to Z, a to z and 0 to
-  9 in its name, in lower case, joined by hyphens and cut to 24 characters, less any final hyphen.
-- A link that the page would never choose is left out, and the others keep their numbers. Neither
+  clip, as in ground-to-storm-lift-off.wav: the bands that it leaves and leads to, and then the runs of
+  A to Z, a to z and 0 to 9 in its name, in lower case, joined by hyphens and cut to 24 characters, less
+  any final hyphen. If nothing is left of its name, it's ground-to-storm.wav.
+- No two clips share a file. If several links' clips would, the first in the score has the plain name,
+  and each of the others adds where it leaves from, after two hyphens, as in
+  ground-to-storm-lift-off--after-beat-8.wav or ground-to-storm-lift-off--from-any-exit.wav. So a
+  change to one link renames another's clip only by giving it that plain name, or taking it away.
+- A link that the page would never choose is left out, and takes no name from the others. Neither
   that nor a missing route stops a download, and nor does any name.
 - A clip is a 16-bit stereo WAV at 44,100 samples a second. It lasts its beats, rounded down to a
   sample, and four seconds more. The loudest sample of all the clips is 16,000, at any volume.

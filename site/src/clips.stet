@@ -138,12 +138,29 @@ fn beats_until_cut(written: Loop, first: Beat) -> Length {
 pub fn Clip.file(self, score: Score) -> Text {
   match @start {
     :in_loop(band, beat) => "{band.name}-{beat + 1}-{beat + @beats}.wav"
-    :in_link(link, _) => {
-      position = score.links.find(link) else panic("a clip is named by its own score")
-      words = slug(link.name)
-      if words.is_empty() { "link-{position + 1}.wav" } else { "link-{position + 1}-{words}.wav" }
-    }
+    :in_link(link, _) => "{plain_name(link)}{ending(score, link)}.wav"
   }
+}
+
+fn plain_name(link: Link) -> Text {
+  way = "{link.from.name}-to-{link.to.name}"
+  words = slug(link.name)
+  if words.is_empty() { way } else { "{way}-{words}" }
+}
+
+// Tells a link's clip from an earlier one of the same name. Where they leave from always differs,
+// or the page would choose only one of them. No plain name has two hyphens in a row.
+fn ending(score: Score, link: Link) -> Text {
+  if not is_name_taken(score, link) { return "" }
+  link.only_exit.map(exit => "--after-beat-{exit + 1}") else "--from-any-exit"
+}
+
+fn is_name_taken(score: Score, link: Link) -> Bool {
+  position = score.links.find(link) else panic("a clip is named by its own score")
+  name = plain_name(link)
+  score.links[..position].any(
+    earlier => plain_name(earlier) == name and waits.exit_that_takes(score, earlier) is not none
+  )
 }
 
 // What's safe of a name on any disk: its runs of ASCII letters and digits, joined by hyphens.

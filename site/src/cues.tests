@@ -2,22 +2,23 @@ import ./place { Place }
 import ./planner
 import ./sketches { Sketch }
 import ./starter { starter_score }
+import ./waits
 
 // Each row has a clip, its beats, and what follows it for Ground, Storm and Orbit.
 pub const example_rows: List<Text> = [
-  "ground-1-4 4 ground-5-8 link-1-lift-off link-1-lift-off",
-  "ground-5-8 4 ground-9-16 link-2-thunderclap link-2-thunderclap",
-  "ground-9-16 8 ground-1-4 link-1-lift-off link-3-slingshot",
-  "storm-1-4 4 link-5-touchdown storm-5-8 link-4-cloudbreak",
-  "storm-5-8 4 link-5-touchdown storm-1-4 link-4-cloudbreak",
-  "orbit-1-8 8 link-6-re-entry link-6-re-entry orbit-9-16",
-  "orbit-9-16 8 link-6-re-entry link-6-re-entry orbit-1-8",
-  "link-1-lift-off 4 storm-1-4 storm-1-4 storm-1-4",
-  "link-2-thunderclap 2 storm-1-4 storm-1-4 storm-1-4",
-  "link-3-slingshot 8 orbit-1-8 orbit-1-8 orbit-1-8",
-  "link-4-cloudbreak 4 orbit-1-8 orbit-1-8 orbit-1-8",
-  "link-5-touchdown 4 ground-1-4 ground-1-4 ground-1-4",
-  "link-6-re-entry 4 storm-1-4 storm-1-4 storm-1-4",
+  "ground-1-4 4 ground-5-8 ground-to-storm-lift-off ground-to-storm-lift-off",
+  "ground-5-8 4 ground-9-16 ground-to-storm-thunderclap ground-to-storm-thunderclap",
+  "ground-9-16 8 ground-1-4 ground-to-storm-lift-off ground-to-orbit-slingshot",
+  "storm-1-4 4 storm-to-ground-touchdown storm-5-8 storm-to-orbit-cloudbreak",
+  "storm-5-8 4 storm-to-ground-touchdown storm-1-4 storm-to-orbit-cloudbreak",
+  "orbit-1-8 8 orbit-to-storm-re-entry orbit-to-storm-re-entry orbit-9-16",
+  "orbit-9-16 8 orbit-to-storm-re-entry orbit-to-storm-re-entry orbit-1-8",
+  "ground-to-storm-lift-off 4 storm-1-4 storm-1-4 storm-1-4",
+  "ground-to-storm-thunderclap 2 storm-1-4 storm-1-4 storm-1-4",
+  "ground-to-orbit-slingshot 8 orbit-1-8 orbit-1-8 orbit-1-8",
+  "storm-to-orbit-cloudbreak 4 orbit-1-8 orbit-1-8 orbit-1-8",
+  "storm-to-ground-touchdown 4 ground-1-4 ground-1-4 ground-1-4",
+  "orbit-to-storm-re-entry 4 storm-1-4 storm-1-4 storm-1-4",
 ]
 
 pub fn rows_of(sheet: CueSheet) -> List<Text> {
@@ -57,20 +58,27 @@ test "for a band with no route, the loop goes on" {
   _ = score.links.remove(4)
   rows = rows_of(sheet_of(score))
   expect rows.size == 12
-  expect rows[3] == "storm-1-4 4 storm-5-8 storm-5-8 link-4-cloudbreak"
-  expect rows[5] == "orbit-1-8 8 orbit-9-16 link-5-re-entry orbit-9-16"
+  expect rows[3] == "storm-1-4 4 storm-5-8 storm-5-8 storm-to-orbit-cloudbreak"
+  expect rows[5] == "orbit-1-8 8 orbit-9-16 orbit-to-storm-re-entry orbit-9-16"
 }
 
-// The beats that a file's name promises, worked out from the name alone.
+// The beats that a file's name promises, worked out from the name alone. In a sketch, all the links
+// from one band to another have the same name.
 fn beats_named(score: Score, file: Str) -> List<Place> {
   stem = file.strip_suffix(".wav") else panic("a clip is a WAV file")
   words = stem.split('-').list()
   numbers = words.filter_map(word => word.to_int())
-  if Band.from_name(words[0]) is some(band) {
+  band = Band.from_name(words[0]) else panic("a name begins with a band")
+  if words[1] != "to" {
     return List.filled_by(numbers[1] - numbers[0] + 1, i => Place.in_loop(band, numbers[0] - 1 + i))
   }
 
-  link = score.links[numbers[0] - 1]
+  link = score.links.first_where(
+    one => one.from == band
+      and one.to.name == words[2]
+      and waits.exit_that_takes(score, one) is not none
+      and (not stem.contains("--") or one.only_exit.map(exit => exit + 1) == numbers.first())
+  ) else panic("a link fits the name")
   List.filled_by(link.phrase.beats, beat => Place.in_link(copy link, beat))
 }
 

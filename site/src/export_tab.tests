@@ -53,7 +53,7 @@ test "missing routes are given in the report's words" {
   tab.click("Export")
   expect warnings(tab)
     == ["There's no route from Storm to Ground. There's no route from Orbit to Ground."]
-  expect rows_shown(tab)[5] == "orbit-1-8 8 orbit-9-16 link-5-re-entry orbit-9-16"
+  expect rows_shown(tab)[5] == "orbit-1-8 8 orbit-9-16 orbit-to-storm-re-entry orbit-9-16"
 }
 
 test "all of the most clips are listed" {

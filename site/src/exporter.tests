@@ -58,12 +58,12 @@ test "any name exports, and a clip's length is rounded down" {
   start_export(tab)
   zip = arrival(tab)
   expect zip.files.keys()[7..13].map(name => "{name} {zip.length(name)}") == [
-    "link-1-up-away.wav 285513",
-    "link-2-up-away.wav 230956",
-    "link-3.wav 394626",
-    "link-4.wav 285513",
-    "link-5.wav 285513",
-    "link-6-two-lines-two-lines-two.wav 285513",
+    "ground-to-storm-up-away.wav 285513",
+    "ground-to-storm-up-away--after-beat-8.wav 230956",
+    "ground-to-orbit.wav 394626",
+    "storm-to-orbit.wav 285513",
+    "storm-to-ground.wav 285513",
+    "orbit-to-storm-two-lines-two-lines-two.wav 285513",
   ]
   expect zip.score() == score
 }
@@ -139,7 +139,9 @@ test "a clip starts on its first beat, and has only its own beats' notes" {
   tab = open_with(score)
   start_export(tab)
   zip = arrival(tab)
-  names = ["ground-1-1.wav", "ground-2-2.wav", "ground-3-3.wav", "link-1-ground-to-storm.wav"]
+  names = [
+    "ground-1-1.wav", "ground-2-2.wav", "ground-3-3.wav", "ground-to-storm-ground-to-storm.wav",
+  ]
   first_heard = names.map(
     name => List
       .filled_by(zip.length(name) / 882, i => i * 20)

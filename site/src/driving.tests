@@ -31,6 +31,12 @@ pub fn choose(tab: BrowserTab, item: Str) {
   tab.click(item)
 }
 
+pub fn rename_link(tab: BrowserTab, link: Str, name: Str) {
+  tab.click(link)
+  tab.type("Name", name)
+  tab.press("enter")
+}
+
 pub fn open_file(tab: BrowserTab, contents: [u8]) {
   tab.add_file("mine.json", "application/json", contents)
   tab.type(css("input[type=file]"), "mine.json")

@@ -1,6 +1,6 @@
 import test_tabs { BrowserTab, css, open_tab, role }
 import ./cues { example_rows }
-import ./driving { FakeSpeaker, open_with }
+import ./driving { FakeSpeaker, open_with, rename_link }
 import ./score { Link }
 import ./sketches
 import ./speaker { Speaker }
@@ -22,6 +22,43 @@ test "the tab lists the example's clips, and keeps up with edits" {
   expect rows_shown(tab)[0] == "ground-1-4 4 ground-5-8 ground-5-8 ground-5-8"
   tab.click("Undo")
   expect rows_shown(tab) == example_rows and warnings(tab).is_empty()
+}
+
+test "deleting a link leaves the other links' clips their names" {
+  tab = open_tab("/")
+  tab.click("Lift-off, to Storm")
+  tab.click("Delete this link")
+  tab.click("Export")
+  rows = rows_shown(tab)
+  expect rows.size == 12 and rows[7..] == example_rows[8..]
+  expect rows[2] == "ground-9-16 8 ground-1-4 ground-1-4 ground-to-orbit-slingshot"
+}
+
+test "a clip's name follows where its link leads" {
+  tab = open_tab("/")
+  tab.click("Re-entry, to Storm")
+  tab.type("Leads to", "To Ground")
+  tab.click("Export")
+  rows = rows_shown(tab)
+  expect rows[12] == "orbit-to-ground-re-entry 4 ground-1-4 ground-1-4 ground-1-4"
+  expect rows[5] == "orbit-1-8 8 orbit-to-ground-re-entry orbit-to-ground-re-entry orbit-9-16"
+}
+
+test "a new link's clip has the name that the link comes with" {
+  tab = open_tab("/")
+  tab.click("Add a link from Orbit")
+  tab.click("Export")
+  rows = rows_shown(tab)
+  expect rows[13..] == ["orbit-to-ground-link-7 2 ground-1-4 ground-1-4 ground-1-4"]
+  expect rows[6] == "orbit-9-16 8 orbit-to-ground-link-7 orbit-to-storm-re-entry orbit-1-8"
+}
+
+test "two links with one name each have a row, and are each next in their own place" {
+  tab = open_tab("/")
+  rename_link(tab, "Thunderclap, to Storm", "Lift-off")
+  tab.click("Export")
+  expect rows_shown(tab)
+    == example_rows.map(row => row.replace("thunderclap", "lift-off--after-beat-8"))
 }
 
 test "a link that's left out is named" {
@@ -74,5 +111,26 @@ test "long names and warnings fit at any width, and so do the four tabs" {
       part => tab.overflows_horizontally(css(part))
     )
     expect (width, too_wide.join(", ")) == (width, "")
+  }
+}
+
+test "on a phone, a long name is shown whole wherever it appears" {
+  (typed, name) = each(
+    ("The long way up to orbit", "storm-to-orbit-the-long-way-up-to-orbit"),
+    ("W".repeat(24), "storm-to-orbit-{"w".repeat(24)}"),
+  )
+  tab = open_tab("/")
+  rename_link(tab, "Cloudbreak, to Orbit", typed)
+  tab.click("Export")
+  tab.resize(320, 800)
+  expect rows_shown(tab) == example_rows.map(row => row.replace("storm-to-orbit-cloudbreak", name))
+  expect not tab.overflows_horizontally(css("html"))
+  expect not tab.overflows_horizontally(css(".export :has(> table)"))
+
+  // These are its own row's heading, and what's next for Orbit after each of Storm's clips.
+  for (row, column) in [(11, 1), (4, 5), (5, 5)] {
+    cell = css(".export tbody tr:nth-child({row}) > :nth-child({column})", text: name)
+    box = tab.bounding_box(cell)
+    expect not tab.overflows_horizontally(cell) and box.x >= 0.0 and box.x + box.width <= 320.0
   }
 }

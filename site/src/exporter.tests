@@ -1,6 +1,6 @@
 import test_tabs { BrowserTab, becomes_true, css, open_tab, wait }
 import ./cues { example_rows, rows_of }
-import ./driving { FakeSpeaker, beat_count, choose, open_with }
+import ./driving { FakeSpeaker, beat_count, choose, open_with, rename_link }
 import ./listening
 import ./phrase { Note }
 import ./sketches
@@ -66,6 +66,21 @@ test "any name exports, and a clip's length is rounded down" {
     "orbit-to-storm-two-lines-two-lines-two.wav 285513",
   ]
   expect zip.score() == score
+}
+
+test "the editor and the ZIP's score keep the links' names as they were typed" {
+  set_time_limit(120s)
+  tab = open_tab("/")
+  rename_link(tab, "Lift-off, to Storm", "../Up & Away!")
+  rename_link(tab, "Slingshot, to Orbit", "🚀")
+  start_export(tab)
+  zip = arrival(tab)
+  expect zip.files.keys()[7..10]
+    == ["ground-to-storm-up-away.wav", "ground-to-storm-thunderclap.wav", "ground-to-orbit.wav"]
+  expect zip.score().links[..3].map(link => copy link.name)
+    == ["../Up & Away!", "Thunderclap", "🚀"]
+  tab.click("Score")
+  expect tab.texts(css(".band-ground .name")) == ["../Up & Away!", "Thunderclap", "🚀"]
 }
 
 test "neither a missing route nor a link that's left out stops a download" {

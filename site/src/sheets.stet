@@ -18,6 +18,7 @@ pub view LoopSheet(band: Band) {
     <div class="settings">
       <h2>"{band.label} loop"</h2>
       <PhraseFields part={:band_loop(band)} written={@written}/>
+      <ListenButton part={:band_loop(band)}/>
     </div>
     <Roll part={:band_loop(band)} written={@written} playhead={selection.playhead}/>
     <p class="hint">
@@ -43,14 +44,17 @@ pub view LinkSheet(link: Link) {
       />
       <RouteFields link={link}/>
       <PhraseFields part={:link(link.id)} written={link.phrase}/>
-      <button
-        class="ghost icon"
-        aria-label="Delete this link"
-        data-tip="Delete this link"
-        on.click={delete()}
-      >
-        <Icon name={icons.trash_2}/>
-      </button>
+      <div class="buttons">
+        <ListenButton part={:link(link.id)}/>
+        <button
+          class="ghost icon"
+          aria-label="Delete this link"
+          data-tip="Delete this link"
+          on.click={delete()}
+        >
+          <Icon name={icons.trash_2}/>
+        </button>
+      </div>
     </div>
     <Roll part={:link(link.id)} written={link.phrase} playhead={selection.playhead}/>
     if why_idle(studio.score, link) is some(reason) {
@@ -115,6 +119,9 @@ view PhraseFields(part: Part, written: Phrase) {
   >
     for voice in Voice.all { <option value={voice.name}>{voice.label}</option> }
   </select>
+}
+
+view ListenButton(part: Part) {
   <button
     class="listen"
     on.click={if audition.is_running { audition.stop() } else { audition.listen_to(part) }}

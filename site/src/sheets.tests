@@ -147,6 +147,34 @@ test "on a phone, Stop is just where Listen was" {
   expect tab.bounding_box("Stop") == listen
 }
 
+test "at any width, a link's Delete button is beside Listen" {
+  set_time_limit(120s)
+  tab = test_tabs.open_blank_tab()
+  if each(false, true) { tab.add_touch_screen() }
+  tab.visit("/")
+  tab.click("Touchdown, to Ground")
+
+  // A step is less than the room that the button takes, and the widths include 768 and 1280.
+  for width in 320..=1920 by 32 {
+    tab.resize(width, 800)
+    [listen, delete] = tab.bounding_boxes(css(".settings button")) else panic("there are two")
+    drop = (delete.y + delete.height / 2.0) - (listen.y + listen.height / 2.0)
+    gap = delete.x - (listen.x + listen.width)
+    is_in_sight = delete.x + delete.width <= F64(width)
+    expect (width, drop.abs() < 1.0, 0.0 <= gap <= 8.0, is_in_sight) == (width, true, true, true)
+  }
+}
+
+test "at 1280 pixels, a link's grid is no lower than a loop's" {
+  tab = open_tab("/")
+  tab.resize(1280, 800)
+  one_row = tab.bounding_box(css(".settings")).height
+  for link in ["Touchdown, to Ground", "Slingshot, to Orbit", "Re-entry, to Storm"] {
+    tab.click(link)
+    expect tab.bounding_box(css(".settings")).height == one_row
+  }
+}
+
 test "the name's field has the limit that a file's names are cut to" {
   tab = open_tab("/")
   tab.click("Lift-off, to Storm")

@@ -103,7 +103,8 @@ These are proved for any score that isn't being edited.
 | Making a worst-case trip never runs forever, and gives one just when the report has a wait. | `worst_trip` |
 | The clips are just the stretches of each loop from one cut to the next, and the links that the page sometimes chooses. | `clips_of` |
 | A game's first clip begins where the page would. Wherever the elevator goes, the page plays on to the end of a clip, and then goes to the first beat of the next clip for that band. | `first_clip`, `page_plays_on`, `next_clip` |
-| The cue sheet has the score's tempo, and those clips' files, beats and next clips. Every "start" and "next" names a file that it lists. That a file's name is right, and belongs to one clip alone, is only tested. | `sheet_of` |
+| The cue sheet has the score's tempo, and those clips' files, beats and next clips. Every "start" and "next" names a file that it lists. That a file's name is right is only tested. | `sheet_of` |
+| Two links between the same bands, whose names come to the same words, have different files. That any other two clips do is only tested. | `namesakes_differ`, `one_link_for_each_way` |
 | Every melody note and chord is in C major. | phrase.stet |
 
 This is proved of every handler on the page, by a claim in app.stet: the step that replaces a score
@@ -134,7 +135,8 @@ tested:
   Cancel and failures (exporter.tests, zip_file.tests, test/export.mjs);
 - that the music keeps time while the largest score is exported (slow/largest_export.mjs, which goes
   by the real clock, and isn't run with the others);
-- that the buttons and the shaft stay put (masthead.tests, test/scrollbar.mjs);
+- that the buttons and the shaft stay put (masthead.tests, test/scrollbar.mjs), that Delete stays
+  beside Listen (sheets.tests), and that a phone shows a clip's whole name (export_tab.tests);
 - that the names in an opened file keep the editor's rules (edits.tests);
 - editing, undo and files, and that a reload or a second tab loses no work unasked (saving.tests).
 

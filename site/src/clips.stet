@@ -156,11 +156,30 @@ fn ending(score: Score, link: Link) -> Text {
 }
 
 fn is_name_taken(score: Score, link: Link) -> Bool {
-  position = score.links.find(link) else panic("a clip is named by its own score")
   name = plain_name(link)
-  score.links[..position].any(
-    earlier => plain_name(earlier) == name and waits.exit_that_takes(score, earlier) is not none
-  )
+  for earlier in score.links {
+    if earlier == link { break }
+    if plain_name(earlier) == name and waits.exit_that_takes(score, earlier) is not none {
+      return true
+    }
+  }
+
+  false
+}
+
+// Links between the same bands never share a file because their names come to the same words.
+pub proof fn namesakes_differ(score: Score, one: Link, other: Link) {
+  spec (first, second) = (clip_at(score, :in_link(one, 0)), clip_at(score, :in_link(other, 0)))
+
+  require one != other and is_clip(score, first) and is_clip(score, second)
+  require one.from == other.from and one.to == other.to and slug(one.name) == slug(other.name)
+
+  claim if first.file(score) returns file and second.file(score) returns another { file != another }
+
+  if one.only_exit == other.only_exit { waits.one_link_for_each_way(score, one, other) }
+  prove plain_name(one) == plain_name(other)
+  prove is_name_taken(score, one) or is_name_taken(score, other)
+  prove ending(score, one) != ending(score, other)
 }
 
 // What's safe of a name on any disk: its runs of ASCII letters and digits, joined by hyphens.

@@ -107,6 +107,19 @@ pub proof fn is_chosen_for_its_own_band(score: Score, exit: Beat, link: Link, ta
   by_way_of(score, :in_link(link, 0), link.to, target)
 }
 
+// A link is chosen over another that could leave with it only by being shorter, or else earlier.
+pub proof fn goes_before_its_rival(score: Score, exit: Beat, link: Link, rival: Link) {
+  require next_place(score, :in_loop(link.from, exit), link.to) == :in_link(link, 0)
+  require score.links.has(rival) and score.can_leave(rival, exit)
+  require rival.from == link.from and rival.to == link.to
+  claim link.phrase.beats <= rival.phrase.beats
+  claim if link.phrase.beats == rival.phrase.beats {
+    score.links.find(link) is some(at) and score.links.find(rival) is some(later) and at <= later
+  }
+
+  one_beat_gains_at_most_one(score, :in_loop(link.from, exit), :in_link(rival, 0), link.to)
+}
+
 // A band is never further off than it would be by way of the top of another loop.
 proof fn by_way_of(score: Score, place: Place, stop: Band, target: Band) {
   require not place.is_in(stop) or place.beat() == 0

@@ -146,6 +146,18 @@ pub fn exit_that_takes(score: Score, link: Link) -> Beat? {
   none
 }
 
+// Of the links that leave from the same place for the same band, only one is ever chosen.
+pub proof fn one_link_for_each_way(score: Score, one: Link, other: Link) {
+  require exit_that_takes(score, one) is not none and exit_that_takes(score, other) is not none
+  require one.from == other.from and one.to == other.to and one.only_exit == other.only_exit
+  claim one == other
+
+  if exit_that_takes(score, one) is some(here) and exit_that_takes(score, other) is some(there) {
+    planner.goes_before_its_rival(score, here, one, other)
+    planner.goes_before_its_rival(score, there, other, one)
+  }
+}
+
 // The wait from each beat of a loop. It's empty if there's no route.
 pub fn waits_by_beat(score: Score, from: Band, to: Band) -> List<Int> {
   spec length = score.loop_of(from).phrase.beats

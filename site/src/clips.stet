@@ -178,6 +178,8 @@ pub proof fn namesakes_differ(score: Score, one: Link, other: Link) {
 
   if one.only_exit == other.only_exit { waits.one_link_for_each_way(score, one, other) }
   prove plain_name(one) == plain_name(other)
+
+  // Whichever comes later finds its name taken.
   prove is_name_taken(score, one) or is_name_taken(score, other)
   prove ending(score, one) != ending(score, other)
 }

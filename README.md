@@ -77,48 +77,55 @@ no room to store.
 
 ## What's proved
 
-These are proved for every score, and for any moves and edits between one tick and the next.
-They hold within one performance. The third and fourth rows say what's proved of starting another.
+The proofs are about which beat of which loop or link comes next. How that sounds, and what the page
+shows of it, are only tested, as the list below says.
+
+These hold for every score, however you drive or edit while it plays. There's one exception: Record,
+Replay and "Hear it" start the music again from beat 1, at the top of the elevator's loop, with no
+exit or link.
 
 | Rule | Claims |
 |-|-|
 | A loop is left only at a marked exit, by a link that's allowed there. | `may_follow` in place.stet, kept by `Ride.tick` |
-| A link that has begun plays every beat and lands at the top of its loop, even if it's edited or deleted meanwhile. | The same |
-| Record and Replay never cut a link short. While the music plays, they begin on the first beat that isn't owed to a link. | `lets_link_finish`, kept by every public method of `Performance`, and `Performance.tick`. A claim in app.stet stops the page from making a second `Performance` |
-| The beat count never skips, and a change of section neither gains nor loses time. Only the start of a new performance sets it back to 1. | `Ride.tick`, and the methods of `Performance` |
+| A link that has begun plays every beat and lands at the top of the loop that it leads to, even if it's edited or deleted meanwhile. | The same |
+| Even Record, Replay and "Hear it" let a link play all its beats first. While the music plays, they start on the first beat after that, or on the next beat if no link is playing. | `lets_link_finish`, kept by every public method of `Performance`, and `Performance.tick`. A claim in app.stet stops the page from making a second `Performance` |
+| The beat count never skips, and going into or out of a link neither gains nor loses time. | `Ride.tick`, and the methods of `Performance` |
 | Each beat brings the music a beat nearer to the elevator's band, if there's a route. No way of playing the score, as it then stands, would get there sooner. | `next_place`, `nothing_arrives_sooner` |
-| On a tie the music stays in its loop, or else takes the first of the links that tie. | `next_place` |
+| If two routes are as quick, the music stays in its loop, or else takes the link that's first in the score. | `next_place` |
 | The music never leaves the loop of the elevator's band, so turning back before the exit cancels a change. | `next_place` |
 | A band is found to have no route only when it has none, and always then. | `cut_off_from`, `route`, `nothing_arrives_sooner` |
-| The live music moves only by those rules, and each frame of it has the true beat count and section. | `Performance.tick`, `Journey.advance`, `is_smooth` |
+| The record of the music, from which the timeline and the log are made, has the true beat count and the loop or link that's playing. | `Performance.tick`, `Journey.advance`, `is_smooth` |
+| Every melody note and chord that you can choose is in C major. | phrase.stet |
 
-These are proved for any score that isn't being edited.
+These hold for any score that isn't being edited.
 
 | Rule | Claims |
 |-|-|
-| The longest wait from one band's music to another's is exact, in beats. No wait from the first band's loop, or from a link that's chosen on the way into it, is longer, and one of them is that long. The music plays nothing that the report leaves out. | `longest_wait`, `nothing_else_is_heard` |
+| The longest wait from one band to another is exact, in beats: it can happen, and none is longer. It's from the band whose loop is playing, or that a link is leading to, which may not be the band that the elevator has just left. | `longest_wait`, `nothing_else_is_heard` |
 | The wait from each beat of a loop is exact too. | `waits_by_beat` |
-| The frames from which a trip's chart and figures are made keep the rules above, for any drive. | `follow` |
-| The beats that are chosen for a trip's WAV file are those same beats, and then only the rest of an unfinished link and its landing. | `places_played` |
-| Making a worst-case trip never runs forever, and gives one just when the report has a wait. | `worst_trip` |
-| The clips are just the stretches of each loop from one cut to the next, and the links that the page sometimes chooses. | `clips_of` |
-| A game's first clip begins where the page would. Wherever the elevator goes, the page plays on to the end of a clip, and then goes to the first beat of the next clip for that band. | `first_clip`, `page_plays_on`, `next_clip` |
-| The cue sheet has the score's tempo, and those clips' files, beats and next clips. Every "start" and "next" names a file that it lists. That a file's name is right is only tested. | `sheet_of` |
-| Two links between the same bands, whose names come to the same words, have different files. That any other two clips do is only tested. | `namesakes_differ`, `one_link_for_each_way` |
-| Every melody note and chord is in C major. | phrase.stet |
+| The music that's worked out for a saved trip keeps the rules above, for any drive. | `follow` |
+| The beats that are chosen for a trip's WAV file are those same beats. If the trip ends during a link, they go on only until that has landed. | `places_played` |
+| A trip for "Hear it" can be made for every wait in the report, and making it never hangs. | `worst_trip` |
+| A game's clips are just the pieces of each loop, cut at its exits, and the links that the page sometimes chooses. | `clips_of` |
+| Going from each clip to the next one for the elevator's band gives the same beats as the page, from the start of any drive. | `first_clip`, `page_plays_on`, `next_clip` |
+| The cue sheet has the score's tempo, and those clips' files, beats and next clips. Every "start" and "next" names a file that it lists. | `sheet_of` |
+| Two links between the same bands, whose names come to the same words, have different files. | `namesakes_differ`, `one_link_for_each_way` |
 
-This is proved of every handler on the page, by a claim in app.stet: the step that replaces a score
-(`studio.replace`) is taken only for a score that was found to be the example, or after the question
-about that very score has come back with a yes. It's only tested that all three commands take that
-step, that it overwrites no other score, that only the right buttons give a yes, and that two scores
-are rightly found to be the same (replacing.tests, edits.tests).
+A game finds a clip by its file's name, so it follows the page only if no two clips share a file.
+That's proved for the links in the last row, and only tested for all other clips.
 
-The compiler checks that the code that makes a ZIP (`pack`) neither reads the live score nor uses the
-browser's storage. That it's given the score as it stood at the press is only tested (exporter.tests).
+A score is replaced only if it's the example, or if you've said yes to losing that very score. That's
+proved of the step that replaces a score (`studio.replace`, by a claim in app.stet). It's only tested
+that opening a file, "Start a blank score" and "Restore the example" all take that step, that it
+overwrites no other score, that only the right buttons count as a yes, and that two scores are rightly
+found to be the same (replacing.tests, edits.tests).
 
-The other proofs are about the files of rules. They stop at which beat of which phrase is played, and
-they say nothing of a call that panics, as one would if the beat count overflowed. The rest is only
-tested:
+The compiler checks that the code that makes a ZIP (`pack`) reads neither the score that's being edited
+nor the browser's storage. That it's given the score as it stood when you pressed the button is only
+tested (exporter.tests).
+
+No proof rules out a step stopping with an error, as one would if the beat count overflowed. The rest
+is only tested:
 
 - that the page gives those rules the right score and band, ticks on time, and sends each beat to
   the speaker;

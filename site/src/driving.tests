@@ -1,6 +1,6 @@
 // Helpers for the page tests.
 import json
-import test_tabs { BrowserTab, css, open_blank_tab, wait }
+import test_tabs { BrowserTab, css, open_blank_tab, open_tab, wait }
 import ./score { Score }
 import ./speaker { Speaker }
 import ./tones { Tone }
@@ -24,6 +24,18 @@ pub fn open_with(score: Score, browser: Str = "tab") -> BrowserTab {
   tab.store(:local, "score", json.encode(score))
   tab.visit("/")
   tab
+}
+
+pub fn stored_score(tab: BrowserTab) -> Score {
+  json.decode<Score>(tab.stored(:local, "score") else "")
+}
+
+// A first visit, with one note added to the example.
+pub fn open_my_score() -> (BrowserTab, Score) {
+  tab = open_tab("/")
+  tab.resize(1280, 900)
+  tab.click("B5 on beat 1")
+  (tab, stored_score(tab))
 }
 
 pub fn choose(tab: BrowserTab, item: Str) {

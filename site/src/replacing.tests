@@ -1,7 +1,7 @@
 // Opening, blanking or restoring never replaces someone's own score unless they agree.
 import json
 import test_tabs { BrowserTab, css, open_tab, wait }
-import ./driving { FakeSpeaker, beat_count, choose, open_file, open_with, wait_for_beat }
+import ./driving { FakeSpeaker, beat_count, choose, open_file, open_with, stored_score, wait_for_beat }
 import ./edits
 import ./score { Score }
 import ./speaker { Speaker }
@@ -34,10 +34,6 @@ fn give(tab: BrowserTab, command: Command) -> Score {
       starter_score
     }
   }
-}
-
-fn stored_score(tab: BrowserTab) -> Score {
-  json.decode<Score>(tab.stored(:local, "score") else "")
 }
 
 fn questions(tab: BrowserTab) -> List<Text> { tab.texts(css("dialog h2")) }

@@ -1,12 +1,14 @@
 // The score that's being written, which is saved at every change.
 import storage
-import extra/undo
 import widgets/toasts
+import ./history { History }
 import ./score { Score }
 import ./starter { starter_score }
 
+const edits_kept = 200
+
 live saved = storage.slot("score", starter_score, on.outside_change: forget_history())
-var history = undo.History<Score>.new(max_steps: 200)
+var history = History<Score>.new(edits_kept)
 
 // The changes of one gesture, such as a stroke across the notes, are undone together.
 var open_gesture: Text? = none
@@ -18,19 +20,23 @@ pub live can_undo = @history.can_undo()
 pub live can_redo = @history.can_redo()
 
 // Returns true if the score was changed.
-pub fn change(make_change: fn(edit Score), gesture: Text? = none) -> ignorable Bool {
+pub fn change(
+  make_change: fn(edit Score),
+  gesture: Text? = none,
+  is_replacement: Bool = false,
+) -> ignorable Bool {
   before = copy @score
   var changed = copy before
   make_change(edit changed)
   if changed == before or not save(changed) { return false }
-  if gesture is none or gesture != @open_gesture { @history.record(before) }
+  if gesture is none or gesture != @open_gesture { @history.record(before, is_replacement) }
   @open_gesture = gesture
   true
 }
 
 // Returns true if the score was still `lost`, and has been replaced.
 pub fn replace(lost: Score, next: Score) -> Bool {
-  change(score => if score == lost { score = next })
+  change(score => if score == lost { score = next }, is_replacement: true)
 }
 
 pub fn end_gesture() { @open_gesture = none }
@@ -71,5 +77,5 @@ fn save(next: Score) -> Bool {
 // Otherwise Undo would erase what another tab has written.
 fn forget_history() {
   end_gesture()
-  @history.clear()
+  @history = History<Score>.new(edits_kept)
 }

@@ -41,6 +41,10 @@ no room to store.
   The links' ids and the order in which notes and exits were written make no difference to that.
 - The music plays on while that question is open. If the score changes meanwhile, even if it changes
   back, the answer replaces nothing and the page says why. "Download it first" still downloads.
+- Undo takes off the last 200 edits one at a time. Beyond those, each press goes straight back to a
+  score that was replaced, as it stood then, and Redo retraces the same steps. Only a reload or an edit
+  in another tab puts a replaced score out of reach. If you undo past one and then edit, so that Redo
+  can't lead to it, it moves to the far end of Undo.
 - On opening a file, a link's name is trimmed of spaces, cut to the editor's limit of 24, and trimmed
   again. The limit is counted as the editor's field counts it, where an emoji takes two or more, and
   the cut is never inside a character. A blank name becomes "Link N", by its place in the file.
@@ -120,6 +124,11 @@ that opening a file, "Start a blank score" and "Restore the example" all take th
 overwrites no other score, that only the right buttons count as a yes, and that two scores are rightly
 found to be the same (replacing.tests, edits.tests).
 
+No edit makes Undo's history forget a score that was replaced, or any of the latest edits before it
+has to. Undo and Redo each move one step through that history, and lose none of it (history.stet).
+It's only tested that the page tells the history of each edit and replacement, has it keep 200 edits,
+and clears it only for another tab's edit (undoing.tests, editor.tests, saving.tests).
+
 The compiler checks that the code that makes a ZIP (`pack`) reads neither the score that's being edited
 nor the browser's storage. That it's given the score as it stood when you pressed the button is only
 tested (exporter.tests).
@@ -175,7 +184,7 @@ It's all in site/src, apart from the tests of the built page, which are in test.
 
 | Job | Files |
 |-|-|
-| The score | phrase, score, edits, starter |
+| The score | phrase, score, edits, history, starter |
 | The rules | place, planner, ride, performance, waits, elevator |
 | What a journey did | journey, events, stretches, trip, samples, rehearsal, status |
 | For a game | clips, cues, bundle, zip_file, how-to-play.txt |
@@ -183,8 +192,9 @@ It's all in site/src, apart from the tests of the built page, which are in test.
 | Sound | tones, synth, timing, speaker, mixdown, wav |
 | Views | app, masthead, menu, keys, shaft, scenery, conductor, timeline, chart, workbench, editor, sheets, roll, report, trips, export_tab |
 
-The page uses Stet's look, data table, tabs, menus, dialog, toasts, tooltips, shortcuts, uploads,
-undo and icons. It draws its question in the dialog part's `AlertDialog`, since `confirm` has only
+The page uses Stet's look, data table, tabs, menus, dialog, toasts, tooltips, shortcuts, uploads
+and icons. It leaves out extra/undo, which forgets its oldest step even if that's a replaced score.
+It draws its question in the dialog part's `AlertDialog`, since `confirm` has only
 two answers. It leaves out data_table's grid, since the note grid is a field of toggles to paint and
 not rows of records. It leaves out sortable, since the order of links only breaks a tie, and panes
 and zoomable, since nothing here needs to be resized or zoomed. It writes its own ZIP, since this

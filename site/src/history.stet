@@ -2,9 +2,9 @@
 
 data Version<T> { value: T, was_replaced: Bool }
 
-// Both lists run from oldest to newest. The present value lies between them, and the caller has it.
+// The present value lies between the two lists, and the caller has it.
 pub type History<T> {
-  edits_kept: Size,
+  edits_kept: Size where it > 0,
   earlier: List<Version<T>> = [],
   later: List<Version<T>> = [],
   was_present_replaced: Bool = false,
@@ -41,10 +41,22 @@ pub fn History.record<T: Copy + Equal>(edit self, take before: T, is_replacement
     not version.was_replaced or @earlier.has(version)
   }
 
-  @earlier.push(Version { value: before, was_replaced: is_replacement or @was_present_replaced })
-  @later = []
-  @was_present_replaced = false
-  if @earlier.size > @edits_kept { _ = @earlier.remove(0) }
+  // The latest edits come off one at a time.
+  claim @earlier.size > 0 and @earlier[@earlier.size - 1].value == old before
+  claim every back in 1..min(@edits_kept, old @earlier.size + 1) {
+    back < @earlier.size
+      and @earlier[@earlier.size - 1 - back] == (old @earlier)[old @earlier.size - back]
+  }
+
+  was_replaced = replace(edit @was_present_replaced, false) or is_replacement
+  @earlier.push(Version { value: before, was_replaced })
+  too_old = @earlier.size - 1 - @edits_kept
+  if too_old >= 0 and not @earlier[too_old].was_replaced { _ = @earlier.remove(too_old) }
+
+  // Redo has nowhere to go now, so a replaced value that it led to goes to the far end of Undo.
+  for undone in take replace(edit @later, []) {
+    if undone.was_replaced { @earlier.insert(0, undone) }
+  }
 }
 
 // These two return false, and do nothing, if there's no step to take.

@@ -1,8 +1,18 @@
-import test_tabs { css, open_tab, wait }
+import test_tabs { BrowserTab, css, open_tab, wait }
 import ./driving { FakeSpeaker, headline }
 import ./speaker { Speaker }
 
 with test_tabs, Speaker = FakeSpeaker {}
+
+fn altitude(tab: BrowserTab) -> Text { tab.attribute("Elevator", "aria-valuenow") else "" }
+
+// Only a real browser's menus open, and choose by the letters that are typed. Measuring the page
+// moves the test there.
+fn open_in_chromium() -> BrowserTab {
+  tab = open_tab("/")
+  _ = tab.bounding_box(css("main"))
+  tab
+}
 
 test "the keys play, call the car and undo" {
   tab = open_tab("/")
@@ -13,7 +23,7 @@ test "the keys play, call the car and undo" {
   tab.press("p")
   tab.press("2")
   wait(4s)
-  expect headline(tab) == "Paused" and tab.attribute("Elevator", "aria-valuenow") == "450"
+  expect headline(tab) == "Paused" and altitude(tab) == "450"
   tab.click("Exit after beat 1")
   tab.press("ctrl+z")
   expect tab.attribute("Exit after beat 1", "aria-pressed") == "false"
@@ -28,7 +38,7 @@ test "typing a name drives nothing, and the playing music doesn't disturb it" {
   wait(2s)
   tab.press("enter")
   expect tab.is_visible("Swoopwp3, to Storm") and headline(tab) == "Ground is playing"
-  expect tab.attribute("Elevator", "aria-valuenow") == "40"
+  expect altitude(tab) == "40"
 }
 
 test "the help opens and closes" {
@@ -46,5 +56,49 @@ test "opening the help lets go of a held key" {
   tab.press("?")
   tab.key_up("w")
   wait(2s)
-  expect tab.attribute("Elevator", "aria-valuenow") == "110"
+  expect altitude(tab) == "110"
+}
+
+test "after a length is chosen, the keys drive and leave it alone" {
+  set_time_limit(120s)
+  tab = open_in_chromium()
+  tab.type("Length", "15 beats")
+  for (key, goal) in [("3", "750"), ("1", "150")] {
+    tab.press(key)
+    wait(5s)
+    expect tab.value("Length") == "15" and tab.is_focused("Length")
+    expect altitude(tab) == goal and tab.is_visible("Pause")
+  }
+
+  tab.press("p")
+  expect headline(tab) == "Paused" and tab.value("Length") == "15"
+  tab.click("Undo")
+  expect tab.value("Length") == "16" and tab.is_disabled("Undo")
+}
+
+test "after a voice is chosen, W drives and the arrows choose, but a name takes every key" {
+  set_time_limit(120s)
+  tab = open_in_chromium()
+  tab.click("Lift-off, to Storm")
+  tab.type("Voice", "Flute")
+  tab.key_down("w")
+  wait(1025ms)
+  tab.key_up("w")
+  wait(1s)
+  expect altitude(tab) == "180" and tab.value("Voice") == "flute"
+  tab.press("up")
+  expect tab.value("Voice") == "bell"
+  tab.type("Name", "WS 123 pr")
+  wait(1s)
+  expect tab.value("Name") == "WS 123 pr" and altitude(tab) == "180"
+  expect headline(tab) == "Ground is playing" and tab.is_visible("Record a trip")
+}
+
+test "Tab reaches a menu, which keeps its keys while it's open" {
+  tab = open_in_chromium()
+  tab.press_in("Voice", "shift+tab")
+  expect tab.is_focused("Length")
+  for key in ["space", "3", "enter"] { tab.press(key) }
+  wait(1s)
+  expect tab.value("Length") == "3" and altitude(tab) == "40"
 }

@@ -49,6 +49,8 @@ no room to store.
   again. The limit is counted as the editor's field counts it, where an emoji takes two or more, and
   the cut is never inside a character. A blank name becomes "Link N", by its place in the file.
   Line breaks within a name are kept, and so are the names in a score that's already saved.
+- The keys in Help work while a menu in the editor has the focus and is closed, and don't choose in it.
+  The arrows do. An open menu, and a name that's being typed, keep their keys.
 - At every width from 320 pixels up, starting or pausing the music, or starting or ending a
   recording, leaves both buttons and the shaft where they were.
 - At every width from 320 pixels up, a link's Delete button is beside Listen.
@@ -153,6 +155,7 @@ is only tested:
   by the real clock, and isn't run with the others);
 - that the buttons and the shaft stay put (masthead.tests, test/scrollbar.mjs), that Delete stays
   beside Listen (sheets.tests), and that a phone shows a clip's whole name (export_tab.tests);
+- that the keys drive from any closed menu, and leave its choice alone (keys.tests);
 - that the names in an opened file keep the editor's rules (edits.tests);
 - editing, undo and files, and that a reload or a second tab loses no work unasked (saving.tests).
 

@@ -1,4 +1,5 @@
 // The keyboard's shortcuts, and the sheet that explains the page.
+import browser
 import icons { Icon }
 import widgets/dialog
 import widgets/shortcuts { Command, KeyCaps }
@@ -23,13 +24,24 @@ const commands: List<Command<Action>> = [
 var listener = shortcuts.Listener()
 var shows_help = false
 
-pub fn press(event: KeyEvent) {
+pub fn press(reported: KeyEvent) {
+  event = KeyEvent {
+    ..reported,
+    in_text_field: reported.in_text_field and not is_on_menu(reported),
+  }
+
   if @listener.press(event, commands) is some(wanted) {
     // Otherwise a key that's held a moment too long would start and stop by turns.
     if not event.repeat or wanted is :undo | :redo { run(wanted) }
   } else if not (event.in_text_field or event.ctrl or event.meta or event.alt) {
     drive(event)
   }
+}
+
+// A menu counts as a text field, since typing chooses in it. But the browser keeps an open menu's
+// keys to itself, so one that reports a key is closed.
+fn is_on_menu(event: KeyEvent) -> Bool {
+  browser.event_of(event.handle)?.target?.as<HTMLSelectElement>() is not none
 }
 
 fn run(wanted: Action) {
@@ -47,8 +59,10 @@ fn drive(event: KeyEvent) {
   match event.key {
     "w" | "W" => player.hold_key(event.code, elevator.top)
     "s" | "S" => player.hold_key(event.code, 0)
-    else => {}
+    else => return
   }
+
+  event.prevent_default()
 }
 
 pub view Help() {

@@ -1,11 +1,14 @@
 // Whatever the page says about the music, the grid below it stays where it is.
 import json
-import test_tabs { BoundingBox, BrowserTab, css, open_blank_tab, open_tab, wait }
-import ./driving { FakeSpeaker, stored_score, wait_for_beat }
+import test_tabs { BrowserTab, becomes_true, css, open_blank_tab, open_tab, wait }
+import ./driving { FakeSpeaker, detail, headline, stored_score, wait_for_beat }
 import ./phrase { Note }
+import ./samples { tour }
 import ./score { Link, Score }
+import ./sketches { silent_link, silent_loop }
 import ./speaker { Speaker }
 import ./starter { starter_score }
+import ./trip { Trip }
 
 with test_tabs, Speaker = FakeSpeaker {}
 
@@ -13,10 +16,11 @@ fn with_names(score: Score, name: Str) -> Score {
   Score { ..score, links: score.links.map(link => Link { ..link, name }) }
 }
 
-fn open_on(has_touch: Bool, score: Score) -> BrowserTab {
+fn open_on(has_touch: Bool, score: Score, trips: Text? = none) -> BrowserTab {
   tab = open_blank_tab()
   if has_touch { tab.add_touch_screen() }
   tab.store(:local, "score", json.encode(score))
+  tab.store(:local, "trips", trips)
   tab.visit("/")
   tab.set_frame_rate(4)
   tab.click("Ground loop")
@@ -60,4 +64,111 @@ test "the grid stays put from before the tour until after its end" {
   }
 
   expect tab.count(css(".program")) == 0 and tab.is_visible("Pause")
+}
+
+// These have both sides of each width at which the layout changes.
+const many_widths = List.filled_by(9, i => 320 + 20 * i)
+  + [361, 401, 481, 560, 760, 761, 800, 880, 1100, 1101, 1270, 1271, 1920]
+
+// From Ground's second beat, the way to Orbit is by three links, and nothing leads back.
+fn roundabout() -> Score {
+  links = [
+    silent_link(:ground, :storm, 1, only_exit: 10),
+    silent_link(:storm, :ground, 1),
+    silent_link(:ground, :orbit, 8, only_exit: 0),
+  ]
+
+  Score {
+    tempo: 120,
+    ground: silent_loop(16, [0, 10]),
+    storm: silent_loop(1, [0]),
+    orbit: silent_loop(4, []),
+    links: List.filled_by(3, i => Link { ..links[i], id: i + 1 }),
+  }
+}
+
+// What the panel says is all inside it, and no part lies over another or squeezes out the chart.
+fn is_legible(tab: BrowserTab) -> Bool {
+  panel = tab.bounding_box(css(".conductor"))
+  parts = tab.bounding_boxes(
+    css(".conductor :is(.counter, h2, hgroup p, button, .log p, .chart, .legend, .program > span)")
+  )
+
+  parts.all(part => part.y >= panel.y and part.y + part.height <= panel.y + panel.height)
+    and parts.all(part => parts.count(other => part.overlaps(other)) == 1)
+    and not tab.overflows_horizontally(css(".conductor, .conductor :is(h2, hgroup p, .program)"))
+    and tab.bounding_box(css(".chart")).height >= 56.0
+}
+
+fn expect_steady(tab: BrowserTab, at_first: [(Int, F64, F64)]) {
+  said = "{headline(tab)}. {detail(tab)}"
+  for place in at_first {
+    expect (said, places(tab, [place.0])[0], is_legible(tab)) == (said, place, true)
+  }
+}
+
+test "in every state of the music, the grid stays put and the panel can be read" {
+  set_time_limit(600s)
+  (has_touch, word) = each((false, "Far go"), (true, "W"), (false, "﷽"), (true, "界 "))
+  (name, trip_name) = (word.repeat(24 / word.utf16_size()), word.repeat(40 / word.utf16_size()))
+  trips = json.encode([Trip { ..tour, name: trip_name }])
+  tab = open_on(has_touch, with_names(roundabout(), name.trim()), trips: trips)
+  at_first = places(tab, many_widths)
+  expect_steady(tab, at_first)
+
+  tab.click("Trips")
+  tab.click(css("article [aria-label^=Replay]"))
+  tab.click("Score")
+  expect headline(tab) == "Ground is playing" and tab.is_visible("Stop the replay")
+  expect_steady(tab, at_first)
+
+  wait_for_beat(tab, 2)
+  tab.press_in("Elevator", "end")
+  expect becomes_true(1s, () => detail(tab).contains("Orbit arrives"))
+  expect detail(tab).split_text(" then ").list().size == 3
+  expect_steady(tab, at_first)
+
+  for beat in [12, 15] {
+    wait_for_beat(tab, beat)
+    expect headline(tab) == "{name.trim()} is playing"
+    expect_steady(tab, at_first)
+  }
+
+  for target in ["Record a trip", "Pause", "Play"] {
+    tab.click(target)
+    expect_steady(tab, at_first)
+  }
+
+  expect becomes_true(5s, () => tab.has_text(css(".program"), "Recording"))
+  tab.press_in("Elevator", "home")
+  expect becomes_true(1s, () => headline(tab) == "No route to Ground")
+  expect_steady(tab, at_first)
+}
+
+test "saving a trip doesn't move the grid, though it's the tenth or it ends a warning" {
+  set_time_limit(240s)
+  nine_trips = json.encode(List.filled_by(9, id => Trip { ..tour, id }))
+
+  // Both tabs then have a badge, so their row wraps at one of these widths.
+  widths = List.filled_by(40, i => 320 + 4 * i)
+  tab = open_on(false, roundabout(), trips: each(nine_trips, "[1"))
+  at_first = places(tab, widths)
+  tab.click("Record a trip")
+  wait(1s)
+  tab.click("Save the trip")
+  expect tab.is_visible("Trip 1 is saved under Trips.")
+  expect places(tab, widths) == at_first
+}
+
+test "a still click writes one note, though it ends the warning of a damaged score" {
+  tab = open_blank_tab()
+  tab.store(:local, "score", "[1")
+  tab.visit("/")
+  at_first = places(tab, [1280])
+  tab.point_at("G5 on beat 2", 5, 5)
+  tab.pointer_down()
+  wait(200ms)
+  tab.pointer_up()
+  expect places(tab, [1280]) == at_first
+  expect stored_score(tab).ground.phrase.notes.size == starter_score.ground.phrase.notes.size + 1
 }

@@ -53,6 +53,10 @@ no room to store.
   The arrows do. An open menu, and a name that's being typed, keep their keys.
 - At every width from 320 pixels up, starting or pausing the music, or starting or ending a
   recording, leaves both buttons and the shaft where they were.
+- At every width from 320 pixels up, the grid of the loop or link that you've chosen stays where it
+  is, whatever the music does, and when you play, pause, record or replay. The panel about the music
+  has a set height. A long name in it is cut short, and the chart gives up room if the words need it.
+- When a warning of a damaged score or damaged trips ends, its room stays empty until you change tabs.
 - At every width from 320 pixels up, a link's Delete button is beside Listen.
 - A crash of the browser may lose the last minute's edits.
 
@@ -155,6 +159,8 @@ is only tested:
   by the real clock, and isn't run with the others);
 - that the buttons and the shaft stay put (masthead.tests, test/scrollbar.mjs), that Delete stays
   beside Listen (sheets.tests), and that a phone shows a clip's whole name (export_tab.tests);
+- that the grid stays put, and that the panel's words fit in it, at some twenty widths and in the test
+  machine's fonts (conductor.tests);
 - that the keys drive from any closed menu, and leave its choice alone (keys.tests);
 - that the names in an opened file keep the editor's rules (edits.tests);
 - editing, undo and files, and that a reload or a second tab loses no work unasked (saving.tests).

@@ -54,7 +54,7 @@ select, input:not([type]) { background-color: var(--panel); }
 
 @media (max-width: 760px) {
   .studio { grid-template: auto auto 1fr / 132px minmax(0, 1fr); gap: 10px; padding: 0 10px; }
-  .shaft-area { position: static; grid-area: 2 / 1; height: 420px; }
+  .shaft-area { position: static; grid-area: 2 / 1; height: auto; }
   .work { grid-column: 1 / 3; }
 }
 

@@ -2,7 +2,7 @@
 import icons { Icon }
 import ./player
 import ./samples { tour }
-import ./status
+import ./status { Piece }
 import ./studio
 import ./timeline { Timeline }
 import ./trip { clock_text }
@@ -27,9 +27,9 @@ pub view Conductor() {
           </p>
         } else {
           <h2>
-            if player.is_playing { {@now.headline} } else { "Paused" }
+            if player.is_playing { <Sentence pieces={@now.headline}/> } else { "Paused" }
           </h2>
-          <p>{@now.detail}</p>
+          <p><Sentence pieces={@now.detail}/></p>
         }
       </hgroup>
       if player.transport == :unstarted {
@@ -51,20 +51,36 @@ pub view Conductor() {
   </section>
 }
 
+view Sentence(pieces: [Piece]) {
+  for i, piece in pieces key i {
+    match piece {
+      :words(words) => "{words}"
+      :name(name) => <span class="quoted"><bdi>{name}</bdi></span>
+    }
+  }
+}
+
 view ProgramLine() {
   live elapsed = clock_text(player.journey.frame.tick)
-  live words: Text? = match player.program {
-    :recording => "Recording, {@elapsed} of at most {clock_text(trip.max_ticks)}"
-    :replaying(replay) =>
-      "Replaying {replay.name}, {@elapsed} of {clock_text(replay.altitudes.size - 1)}"
+  live pieces: List<Piece>? = match player.program {
+    :recording => [:words("Recording, {@elapsed} of at most {clock_text(trip.max_ticks)}")]
+    :replaying(replay) => [
+      :words("Replaying "),
+      :name(replay.name),
+      :words(", {@elapsed} of {clock_text(replay.altitudes.size - 1)}"),
+    ]
     :driving if player.cued is none => none
-    :driving if player.place is :in_link(link, _) => "Starting once {link.name} has finished"
-    :driving => "Starting on the next beat"
+    :driving if player.place is :in_link(link, _) => [
+      :words("Starting once "),
+      :name(link.name),
+      :words(" has finished"),
+    ]
+    :driving => [:words("Starting on the next beat")]
   }
 
-  if @words is some(words) {
+  if @pieces is some(pieces) {
     <p class="program" class.recording={player.is_recording}>
-      <span>{words}</span>
+      <span><Sentence pieces={pieces}/></span>
       if not player.is_recording {
         <button class="link" on.click={player.end_program()}>"Stop the replay"</button>
       }

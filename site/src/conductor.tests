@@ -68,7 +68,7 @@ test "the grid stays put from before the tour until after its end" {
 
 // These have both sides of each width at which the layout changes.
 const many_widths = List.filled_by(9, i => 320 + 20 * i)
-  + [361, 401, 481, 560, 760, 761, 800, 880, 1100, 1101, 1270, 1271, 1920]
+  + [350, 351, 381, 481, 560, 760, 761, 800, 880, 1100, 1101, 1270, 1271, 1920]
 
 // From Ground's second beat, the way to Orbit is by three links, and nothing leads back.
 fn roundabout() -> Score {
@@ -103,7 +103,8 @@ fn is_legible(tab: BrowserTab) -> Bool {
 fn expect_steady(tab: BrowserTab, at_first: [(Int, F64, F64)]) {
   said = "{headline(tab)}. {detail(tab)}"
   for place in at_first {
-    expect (said, places(tab, [place.0])[0], is_legible(tab)) == (said, place, true)
+    expect (said, places(tab, [place.0])[0]) == (said, place)
+    expect (said, place.0, is_legible(tab)) == (said, place.0, true)
   }
 }
 
@@ -128,7 +129,7 @@ test "in every state of the music, the grid stays put and the panel can be read"
   expect detail(tab).split_text(" then ").list().size == 3
   expect_steady(tab, at_first)
 
-  for beat in [12, 15] {
+  for beat in [12, 16] {
     wait_for_beat(tab, beat)
     expect headline(tab) == "{name.trim()} is playing"
     expect_steady(tab, at_first)

@@ -9,7 +9,7 @@ import ./trip { Trip }
 
 with test_tabs, Speaker = FakeSpeaker {}
 
-fn program_line(tab: BrowserTab) -> List<Text> { tab.texts(css(".program span")) }
+fn program_line(tab: BrowserTab) -> List<Text> { tab.texts(css(".program > span")) }
 
 fn saved_trips(tab: BrowserTab) -> List<Trip> {
   json.decode<List<Trip>>(tab.stored(:local, "trips") else return [])

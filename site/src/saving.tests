@@ -147,7 +147,7 @@ test "saved trips that are damaged are reported, and a copy of them is kept" {
     == ["The trips that were saved here couldn't be read, so these are the examples."]
   tab.click("Trips")
   tab.click("Delete Cold feet")
-  expect tab.count(css(".alert")) == 0 and tab.stored(:local, "trips.unread") == "[1"
+  expect tab.texts(css(".alert")).is_empty() and tab.stored(:local, "trips.unread") == "[1"
 }
 
 // This finds the keys by using the page, so it covers one that's added later.

@@ -5,24 +5,28 @@ import ./score { Band, Link, Score }
 
 pub type Mood = settled | waiting | linking | stuck
 
-pub data Status { mood: Mood, headline: Text, detail: Text }
+// A name is a piece by itself, so that the page can shorten it and leave the rest whole.
+pub type Piece = words(Text) | name(Text)
+
+pub data Status { mood: Mood, headline: List<Piece>, detail: List<Piece> }
 
 pub fn describe(score: Score, place: Place, target: Band) -> Status {
   route = planner.route(score, place, target) else return stuck(place, target)
-  arrival = "{target.label} arrives in {beats(route.size - 1)}."
+  arrival = Piece.words(". {target.label} arrives in {beats(route.size - 1)}.")
   if place is :in_link(link, _) {
     return Status {
       mood: :linking,
-      headline: "{link.name} is playing",
-      detail: "{after_link(link, route)} {arrival}",
+      headline: [:name(link.name), :words(" is playing")],
+      detail: after_link(link, route) + [arrival],
     }
   }
 
   departure = route.find_where(step => step is :in_link(_, _)) else return settled(target)
+  exit = Piece.words("From the exit after beat {route[departure - 1].beat() + 1}, by ")
   Status {
     mood: :waiting,
-    headline: "Leaving {place.band().label} in {beats(departure)}",
-    detail: "From the exit after beat {route[departure - 1].beat() + 1}, by {links_in(route)}. {arrival}",
+    headline: [:words("Leaving {place.band().label} in {beats(departure)}")],
+    detail: [exit] + links_in(route) + [arrival],
   }
 }
 
@@ -31,30 +35,32 @@ pub fn beats(count: Int) -> Text { count.with_noun("beat", "beats") }
 fn settled(band: Band) -> Status {
   Status {
     mood: :settled,
-    headline: "{band.label} is playing",
-    detail: "The music is with the elevator. Drive to another band, and it will follow.",
+    headline: [:words("{band.label} is playing")],
+    detail: [:words("The music is with the elevator. Drive to another band, and it will follow.")],
   }
 }
 
 fn stuck(place: Place, target: Band) -> Status {
   Status {
     mood: :stuck,
-    headline: "No route to {target.label}",
-    detail: "No exits and links lead there from {place.band().label}, so its loop will go on.",
+    headline: [:words("No route to {target.label}")],
+    detail: [:words("No exits and links lead there from {place.band().label}, so its loop will go on.")],
   }
 }
 
-fn after_link(link: Link, route: [Place]) -> Text {
+fn after_link(link: Link, route: [Place]) -> List<Piece> {
   rest = links_in(route[1..])
-  if rest.is_empty() { return "It will finish, whatever the elevator does." }
-  "It will finish in {link.to.label}, and go on by {rest}."
+  if rest.is_empty() { return [:words("It will finish, whatever the elevator does")] }
+  [Piece.words("It will finish in {link.to.label}, and go on by ")] + rest
 }
 
-fn links_in(route: [Place]) -> Text {
-  var names = List<Text>()
+fn links_in(route: [Place]) -> List<Piece> {
+  var pieces = List<Piece>()
   for place in route {
-    if place is :in_link(link, 0) { names.push(link.name) }
+    :in_link(link, 0) = place else continue
+    if not pieces.is_empty() { pieces.push(:words(" then ")) }
+    pieces.push(:name(link.name))
   }
 
-  names.join(" then ")
+  pieces
 }

@@ -1,4 +1,4 @@
-.timeline { --now: 35%; display: grid; gap: 4px; }
+.timeline { --now: 35%; display: flex; flex-direction: column; gap: 4px; min-height: 0; }
 
 /* The paper slides between ticks, which are too far apart to look smooth. */
 .paper { position: absolute; top: 0; left: var(--now); width: max(100%, 520px); height: 100%; transition: translate 70ms linear; }

@@ -19,16 +19,12 @@ pub view Workbench() {
   var bench = Bench.writing
 
   <div class="work">
-    if studio.is_unreadable {
-      <p class="alert warning" role="alert">
-        "The score that was saved here couldn't be read, so this is the example."
-      </p>
-    }
-    if library.is_unreadable {
-      <p class="alert warning" role="alert">
-        "The trips that were saved here couldn't be read, so these are the examples."
-      </p>
-    }
+    <Warning key={@bench} applies={studio.is_unreadable}>
+      "The score that was saved here couldn't be read, so this is the example."
+    </Warning>
+    <Warning key={@bench} applies={library.is_unreadable}>
+      "The trips that were saved here couldn't be read, so these are the examples."
+    </Warning>
     <tabs.Tabs
       id="bench"
       aria-label="Workbench"
@@ -42,7 +38,7 @@ pub view Workbench() {
           <span class="badge danger">"{report.gaps.size} with no route"</span>
         }
         if tab == :replaying {
-          <span class="badge" aria-hidden="true">{library.trips.size}</span>
+          <span class="badge trip-count" aria-hidden="true">{library.trips.size}</span>
         }
         if tab == :exporting and exporter.download.running {
           <span class="badge" aria-hidden="true">
@@ -60,4 +56,19 @@ pub view Workbench() {
       }
     </tabs.Panel>
   </div>
+}
+
+// A warning that ends leaves its room empty until another tab is chosen, or the grid would jump.
+view Warning(applies: Bool, children: view()) {
+  var has_applied = false
+
+  task keep_room {
+    run while applies
+
+    @has_applied = true
+  }
+
+  if applies or @has_applied {
+    <p class="alert warning" class.ended={not applies} role="alert">children()</p>
+  }
 }

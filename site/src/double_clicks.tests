@@ -68,3 +68,76 @@ test "a double click on a yes gives just the example, and a click a second later
   press_at(tab, place, :mouse)
   expect stored_score(tab).ground.phrase.notes.size == mine.ground.phrase.notes.size + 1
 }
+
+// Each has the clicks that open something, and then a target whose place will close it. That may
+// be beside it, and over part of the page.
+const ways_to_close: List<(List<Text>, Text)> = [
+  (["More", "Restore the example"], "Cancel"),
+  (["More", "Restore the example"], "Replace it"),
+  (["More", "Start a blank score"], "Download it first"),
+  (["Help"], "Close"),
+  (["Help"], "Tempo"),
+  (["Help"], "Play"),
+  (["Help"], "Kick on beat 16"),
+  (["More"], "Download the score"),
+  (["More"], "Start a blank score"),
+  (["More"], "Restore the example"),
+  (["More"], "More"),
+  (["More"], "Exit after beat 1"),
+  (["Chord in bar 1"], "A5 on beat 2"),
+  (["Length"], "Voice"),
+  (["More", "Restore the example", "Replace it"], "Dismiss"),
+]
+
+test "whatever it closes, a double click or tap does what one does, and nothing to what's under it" {
+  set_time_limit(240s)
+  pointer = each(Pointer.mouse, Pointer.finger)
+  (clicks, target) = ways_to_close[each(0..ways_to_close.size)]
+  [once, twice] = [1, 2].map(presses => {
+    (tab, _) = open_my_score(browser: "{presses}")
+    tab.resize(1280, 800)
+    under = if tab.is_visible(target) { some(middle_of(tab, target)) } else { none }
+    for label in clicks {
+      tab.click(label)
+      wait(600ms)
+    }
+
+    before = stored_score(tab)
+    place = under else middle_of(tab, target)
+    for _ in 0..presses {
+      press_at(tab, place, pointer)
+      wait(120ms)
+    }
+
+    expect under is none or stored_score(tab) == before
+    open = tab.count(css("dialog, [role=menu], select:open"))
+    (stored_score(tab), tab.downloads().size, open, tab.texts(css(".masthead, dialog")))
+  }) else panic("there are two")
+
+  expect twice == once
+}
+
+test "a quick click elsewhere is a separate one, and so are quick clicks on the grid" {
+  set_time_limit(120s)
+  pointer = each(Pointer.mouse, Pointer.finger)
+  (tab, _) = open_my_score()
+  cell = middle_of(tab, "A5 on beat 2")
+  choose(tab, "Restore the example")
+  wait(1s)
+  press_at(tab, middle_of(tab, "Cancel"), pointer)
+  for is_on in [true, false, true] {
+    wait(60ms)
+    press_at(tab, cell, pointer)
+    expect tab.attribute("A5 on beat 2", "aria-pressed") == "{is_on}"
+  }
+}
+
+test "a click straight after a key has closed a menu is a separate one" {
+  (tab, _) = open_my_score()
+  cell = middle_of(tab, "A5 on beat 2")
+  tab.click(each("Chord in bar 1", "Help"))
+  wait(100ms)
+  tab.press("escape")
+  press_at(tab, cell, :mouse)
+  expect tab.attribute("A5 on beat 2", "aria-pressed") == "true"
+}

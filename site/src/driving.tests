@@ -31,8 +31,8 @@ pub fn stored_score(tab: BrowserTab) -> Score {
 }
 
 // A first visit, with one note added to the example.
-pub fn open_my_score() -> (BrowserTab, Score) {
-  tab = open_tab("/")
+pub fn open_my_score(browser: Str = "tab") -> (BrowserTab, Score) {
+  tab = open_tab("/", browser: browser)
   tab.resize(1280, 900)
   tab.click("B5 on beat 1")
   (tab, stored_score(tab))

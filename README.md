@@ -51,6 +51,9 @@ no room to store.
   Line breaks within a name are kept, and so are the names in a score that's already saved.
 - The keys in Help work while a menu in the editor has the focus and is closed, and don't choose in it.
   The arrows do. An open menu, and a name that's being typed, keep their keys.
+- After a click or a tap that closes a dialog, a menu or a notice, another in the same place within
+  half a second is ignored. The same place is within 10 pixels, or 40 for a finger. A click beside an
+  open menu only closes it.
 - At every width from 320 pixels up, starting or pausing the music, or starting or ending a
   recording, leaves both buttons and the shaft where they were.
 - At every width from 320 pixels up, the grid of the loop or link that you've chosen stays where it
@@ -161,6 +164,8 @@ is only tested:
   beside Listen (sheets.tests), and that a phone shows a clip's whole name (export_tab.tests);
 - that the grid stays put, and that the panel's words fit in it, at some twenty widths and in the test
   machine's fonts (conductor.tests);
+- that a double click or tap on whatever closes acts once (double_clicks.tests). No test can press an
+  option in the browser's own menus, such as Length, so those are tried only by a press beside them;
 - that the keys drive from any closed menu, and leave its choice alone (keys.tests);
 - that the names in an opened file keep the editor's rules (edits.tests);
 - editing, undo and files, and that a reload or a second tab loses no work unasked (saving.tests).
@@ -199,7 +204,7 @@ It's all in site/src, apart from the tests of the built page, which are in test.
 | For a game | clips, cues, bundle, zip_file, how-to-play.txt |
 | State | studio, player, library, selection, audition, files, unsaved, exporter |
 | Sound | tones, synth, timing, speaker, mixdown, wav |
-| Views | app, masthead, menu, keys, shaft, scenery, conductor, timeline, chart, workbench, editor, sheets, roll, report, trips, export_tab |
+| Views | app, masthead, menu, keys, double_clicks, shaft, scenery, conductor, timeline, chart, workbench, editor, sheets, roll, report, trips, export_tab |
 
 The page uses Stet's look, data table, tabs, menus, dialog, toasts, tooltips, shortcuts, uploads
 and icons. It leaves out extra/undo, which forgets its oldest step even if that's a replaced score.

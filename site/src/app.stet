@@ -1,6 +1,7 @@
 import widgets/toasts
 import widgets/tooltips
 import ./conductor { Conductor }
+import ./double_clicks
 import ./edits
 import ./files { ReplaceQuestion }
 import ./keys
@@ -28,6 +29,7 @@ with Speaker = BrowserSpeaker {}
 view Page() {
   <main
     class="studio dark"
+    on.mount={double_clicks.ignore_stray_presses()}
     on.keydown={keys.press(event)}
     on.keyup={player.release_key(event.code)}
   >

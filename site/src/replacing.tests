@@ -1,7 +1,9 @@
 // Opening, blanking or restoring never replaces someone's own score unless they agree.
 import json
 import test_tabs { BrowserTab, css, open_tab, wait }
-import ./driving { FakeSpeaker, beat_count, choose, open_file, open_with, stored_score, wait_for_beat }
+import ./driving {
+  FakeSpeaker, beat_count, choose, open_file, open_with, stored_score, wait_for_beat,
+}
 import ./edits
 import ./score { Score }
 import ./speaker { Speaker }

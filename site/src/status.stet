@@ -44,13 +44,18 @@ fn stuck(place: Place, target: Band) -> Status {
   Status {
     mood: :stuck,
     headline: [:words("No route to {target.label}")],
-    detail: [:words("No exits and links lead there from {place.band().label}, so its loop will go on.")],
+    detail: [
+      :words("No exits and links lead there from {place.band().label}, so its loop will go on."),
+    ],
   }
 }
 
 fn after_link(link: Link, route: [Place]) -> List<Piece> {
   rest = links_in(route[1..])
-  if rest.is_empty() { return [:words("It will finish, whatever the elevator does")] }
+  if rest.is_empty() {
+    return [:words("It will finish, whatever the elevator does")]
+  }
+
   [Piece.words("It will finish in {link.to.label}, and go on by ")] + rest
 }
 

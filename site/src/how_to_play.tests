@@ -129,3 +129,49 @@ test "with no pause, an hour's clips start right on their beats" {
   expect beats - last.beats == 6720 and last.file == "ground-1-4.wav"
   expect is_near(last.time - game.starts[0].time, 3600.0)
 }
+
+// Each frame has the seconds since the last one. A game can schedule a sound `lead` seconds ahead.
+fn expect_in_time(frames: [(F64, Band)], lead: F64) {
+  var game = new_game(), clock = 0.0, choices = copy game.sheet.start, end = lead
+  if lead == 0.0 { game.numbers["lead"] = 0.0 }
+  for (seconds, band) in frames {
+    clock += seconds
+    game.band = band
+    game.starts = []
+    game.run(every_frame, clock)
+    if game.starts.is_empty() {
+      expect clock + lead < end + 0.000001
+      continue
+    }
+
+    // It joins the last clip exactly if there's still time to, and otherwise it's heard promptly.
+    [start] = game.starts else panic("a frame starts one clip at most")
+    expect start.time > end - 0.000001 and start.file == choices.file_for(band)
+    expect start.time < clock + lead + 0.000001
+    if clock < end - 0.000001 { expect is_near(start.time, end) }
+    choices = copy game.clip().next
+    end = start.time + F64(start.beats) * beat_seconds
+  }
+}
+
+table Unit  | seconds: F64 {
+  hundredth | 0.01
+  tenth     | 0.1
+  second    | 1.0
+  hour      | 3600.0
+}
+
+test "however its frames come, a game neither rushes, skips nor holds back a clip" (
+  frames: List<(u8, Unit, Band)>,
+) {
+  spaced = frames.map(((count, unit, band)) => (F64(count) * unit.seconds, band))
+  for lead in [0.1, 0.0] { expect_in_time(spaced, lead) }
+}
+
+test "nor does it after a pause that ends just before or after a clip is due" {
+  for hundredths in 200..300 {
+    steady = List.filled(300, (1.0 / 60.0, Band.ground))
+    frames = [(0.0, Band.ground), (F64(hundredths) / 100.0, Band.ground)] + steady
+    for lead in [0.1, 0.0] { expect_in_time(frames, lead) }
+  }
+}

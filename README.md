@@ -67,6 +67,9 @@ no room to store.
 
 - A game that follows the cue sheet plays the very beats that the page would. Every "next" names a
   clip in the ZIP, even for a band with no route.
+- A game that follows how-to-play.txt never starts a clip before the last one has had its beats. If it
+  has no frame until a clip's moment has passed, the music goes on late from that clip. In an engine
+  that can't schedule a sound, that makes every join up to a frame late.
 - Everything in a ZIP comes from the score as it stood when the button was pressed. Exporting changes
   neither the score, the trips nor Undo.
 - A loop is cut after each exit within its length, and at its end, as in ground-5-8.wav. A link is one
@@ -156,6 +159,8 @@ is only tested:
   or a drifting audio clock drops or rushes no beat (test/live_sound.mjs, timing.tests);
 - the clips' names and order, and a whole drive by a game that reads cues.json (clips.tests,
   cues.tests);
+- when a game starts each clip, with or without pauses, by running the guide's own pseudocode
+  (how_to_play.tests);
 - what's in a ZIP, the clips' length and scale, that a loop's clips add up to a trip's sound, and
   Cancel and failures (exporter.tests, zip_file.tests, test/export.mjs);
 - that the music keeps time while the largest score is exported (slow/largest_export.mjs, which goes

@@ -24,18 +24,25 @@ What your game does
   2. Play the clip that "start" gives for the band that the game is in.
   3. When that clip's beats are over, look at the band that the game is in by
      then, and start the clip that "next" gives for it. Keep doing this.
+  4. If your game has paused, and it's too late to start that clip on time,
+     start it late, and count the beats from there. Never catch up.
 
 In pseudocode:
 
   began = the time now, in seconds
+  lead = 0.1
   total_beats = 0
   choices = cues.start
 
   on every frame:
+      now = the time now
       due = began + total_beats * 60 / cues.tempo
-      if the time now >= due:
+      if now > due + lead:
+          began = began + now - due
+          due = now
+      if now >= due:
           file = choices[the band that the game is in now]
-          play file at the time due + 0.1, and stop nothing that's playing
+          play file at the time due + lead, and stop nothing that's playing
           clip = the entry of cues.clips that has this file
           total_beats = total_beats + clip.beats
           choices = clip.next
@@ -51,10 +58,18 @@ Things to watch for
   clips' lengths in seconds or samples, each is rounded a little, and the music
   slowly drifts.
 
-  A frame seldom falls right on a beat. The extra 0.1 seconds lets your engine
+  A frame seldom falls right on a beat. The lead of 0.1 seconds lets your engine
   start each clip at its exact moment. Look for a way to schedule a sound, and
-  use the audio clock for "the time now". If there's none, play the file at
-  once, and the joins will be a little less smooth.
+  use the audio clock for "the time now". If there's none, set lead to 0, and
+  play the file at once. Each clip then waits for a frame, so the joins will be
+  a little late, but never early.
+
+  Frames can stop while the clock goes on, as in a hidden tab or during a load.
+  If a clip's moment has passed, the first "if" moves "began" later by the time
+  that was lost. So after a pause of any length, the clip that was due starts
+  alone, for the band that the game is in by then, and the rest follow it in
+  time. None is skipped or rushed. If your game pauses the sound as well, stop
+  the clock with it, so that the clip that's playing still has all its beats.
 
   Play all the clips at the same volume. Quiet ones are meant to be quiet, and
   there's room left for them to overlap.

@@ -51,7 +51,7 @@ test "a saved score that's damaged is reported, and a copy of it is kept" {
   expect tab.texts(css(".alert"))
     == ["The score that was saved here couldn't be read, so this is the example."]
   tab.click("Exit after beat 1")
-  expect tab.count(css(".alert")) == 0 and tab.stored(:local, "score.unread") == "[1"
+  expect tab.texts(css(".alert")).is_empty() and tab.stored(:local, "score.unread") == "[1"
 }
 
 test "a note or an exit that a file repeats is taken once" {

@@ -211,10 +211,10 @@ It's all in site/src, apart from the tests of the built page, which are in test.
 | Sound | tones, synth, timing, speaker, mixdown, wav |
 | Views | app, masthead, menu, keys, double_clicks, shaft, scenery, conductor, timeline, chart, workbench, editor, sheets, roll, report, trips, export_tab |
 
-The page uses Stet's look, data table, tabs, menus, dialog, toasts, tooltips, shortcuts, uploads
-and icons. It leaves out extra/undo, which forgets its oldest step even if that's a replaced score.
-It draws its question in the dialog part's `AlertDialog`, since `confirm` has only
-two answers. It leaves out data_table's grid, since the note grid is a field of toggles to paint and
-not rows of records. It leaves out sortable, since the order of links only breaks a tie, and panes
-and zoomable, since nothing here needs to be resized or zoomed. It writes its own ZIP, since this
-copy of Stet has no library for that.
+The page uses Stet's look, data table, tabs, menus, dialog, toasts, tooltips, shortcuts, uploads and
+icons. It leaves out extra/undo, which forgets its oldest step even if that's a replaced score. It
+draws its question in the dialog part's `AlertDialog`, since `confirm` has only two answers. It leaves
+out data_table's grid, since the note grid is a field of toggles to paint and not rows of records. It
+leaves out sortable, since the order of links only breaks a tie, and panes and zoomable, since nothing
+here needs to be resized or zoomed. It writes its own ZIP, since this copy of Stet has no library for
+that.

@@ -1,6 +1,6 @@
 // Keeps a click that closes a dialog, a menu or a toast from going on, as a double click, to
-// whatever was under it. The grid acts as soon as it's pressed, which is before the browser says
-// how many clicks there have been, so this goes by the time and the place.
+// whatever was under it. Stet drops such a click by itself, but the grid and the cable act as soon
+// as they're pressed. The browser hasn't counted clicks by then, so this goes by time and place.
 import browser
 
 const longest_gap = 500ms

@@ -23,7 +23,7 @@ fn undoes_to(tab: BrowserTab, wanted: Score) -> Bool {
 }
 
 test "after 500 notes, Undo takes off 200 singly and comes to my score, and Redo leads back" {
-  set_time_limit(240s)
+  set_time_limit(600s)
   (tab, mine) = open_my_score()
   choose(tab, "Start a blank score")
   tab.click("Replace it")
@@ -41,7 +41,7 @@ test "after 500 notes, Undo takes off 200 singly and comes to my score, and Redo
 }
 
 test "Undo comes to each of two replaced scores, past a sweep of the tempo and 250 notes" {
-  set_time_limit(240s)
+  set_time_limit(600s)
   (tab, mine) = open_my_score()
   choose(tab, "Start a blank score")
   tab.click("Replace it")

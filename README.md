@@ -93,7 +93,7 @@ no room to store.
 
 ## What's proved
 
-The proofs are about which beat of which loop or link comes next. How that sounds, and what the page
+Most proofs are about which beat of which loop or link comes next. How that sounds, and what the page
 shows of it, are only tested, as the list below says.
 
 These hold for every score, however you drive or edit while it plays. There's one exception: Record,
@@ -136,10 +136,10 @@ that opening a file, "Start a blank score" and "Restore the example" all take th
 overwrites no other score, that only the right buttons count as a yes, and that two scores are rightly
 found to be the same (replacing.tests, edits.tests).
 
-No edit makes Undo's history forget a score that was replaced, or any of the latest edits before it
-has to. Undo and Redo each move one step through that history, and lose none of it (history.stet).
-It's only tested that the page tells the history of each edit and replacement, has it keep 200 edits,
-and clears it only for another tab's edit (undoing.tests, editor.tests, saving.tests).
+After any edit, Undo's history still has every score that was replaced, and the latest edits in order.
+Undo and Redo each move one step through that history, and lose none of it (history.stet). It's only
+tested that the page tells the history of each edit and replacement, has it keep 200 edits, and clears
+it for another tab's edit (undoing.tests, editor.tests, saving.tests).
 
 The compiler checks that the code that makes a ZIP (`pack`) reads neither the score that's being edited
 nor the browser's storage. That it's given the score as it stood when you pressed the button is only

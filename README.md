@@ -69,7 +69,7 @@ no room to store.
   clip in the ZIP, even for a band with no route.
 - A game that follows how-to-play.txt never starts a clip before the last one has had its beats. If it
   has no frame until a clip's moment has passed, the music goes on late from that clip. In an engine
-  that can't schedule a sound, that makes every join up to a frame late.
+  that can't schedule a sound, every join is up to a frame late, never early, and that lateness adds up.
 - Everything in a ZIP comes from the score as it stood when the button was pressed. Exporting changes
   neither the score, the trips nor Undo.
 - A loop is cut after each exit within its length, and at its end, as in ground-5-8.wav. A link is one
@@ -90,6 +90,14 @@ no room to store.
   failure nothing is downloaded, the page says so, and another can start at once.
 - A ZIP isn't compressed, and its files are dated by the device's clock. The largest is about 107 MB,
   and takes about a minute to make. Closing or reloading the page ends an export without asking.
+
+## Known limits
+
+- A link that's added while a deleted one finishes can be marked as playing.
+- The letter keys go by the letter typed, so W and P do nothing on a Russian layout.
+- A deleted trip can be brought back only while its notice shows.
+- Moves made between pressing Record and the trip's start aren't in the trip.
+- Overlapping clips may pass full scale in an extreme score.
 
 ## What's proved
 

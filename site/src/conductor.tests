@@ -1,7 +1,7 @@
 // Whatever the page says about the music, the grid below it stays where it is.
 import json
-import test_tabs { BrowserTab, becomes_true, css, open_blank_tab, open_tab, wait }
-import ./driving { FakeSpeaker, detail, headline, stored_score, wait_for_beat }
+import test_tabs { BrowserTab, becomes_true, css, open_tab, wait }
+import ./driving { FakeSpeaker, detail, headline, open_page, stored_score, wait_for_beat }
 import ./phrase { Note }
 import ./samples { tour }
 import ./score { Link, Score }
@@ -16,15 +16,10 @@ fn with_names(score: Score, name: Str) -> Score {
   Score { ..score, links: score.links.map(link => Link { ..link, name }) }
 }
 
-fn open_on(has_touch: Bool, score: Score, trips: Text? = none) -> BrowserTab {
-  tab = open_blank_tab()
-  if has_touch { tab.add_touch_screen() }
-  tab.store(:local, "score", json.encode(score))
-  tab.store(:local, "trips", trips)
-  tab.visit("/")
+// Stops the editor from following the music, and slows the frames so that a long wait is quick.
+fn stay_on_ground_loop(tab: BrowserTab) {
   tab.set_frame_rate(4)
   tab.click("Ground loop")
-  tab
 }
 
 // Where the grid is on the page at each width, however far that's scrolled.
@@ -55,7 +50,9 @@ test "a still click as Lift-off lands writes one note" {
 test "the grid stays put from before the tour until after its end" {
   set_time_limit(600s)
   widths = [320, 768, 800, 820, 880, 1024, 1280]
-  tab = open_on(each(false, true), each(starter_score, with_names(starter_score, "W".repeat(24))))
+  score = each(starter_score, with_names(starter_score, "W".repeat(24)))
+  tab = open_page(score: json.encode(score), has_touch: each(false, true))
+  stay_on_ground_loop(tab)
   at_first = places(tab, widths)
   tab.click("Take the tour")
   for _ in 0..26 {
@@ -112,8 +109,12 @@ test "in every state of the music, the grid stays put and the panel can be read"
   set_time_limit(600s)
   (has_touch, word) = each((false, "Far go"), (true, "W"), (false, "﷽"), (true, "界 "))
   (name, trip_name) = (word.repeat(24 / word.utf16_size()), word.repeat(40 / word.utf16_size()))
-  trips = json.encode([Trip { ..tour, name: trip_name }])
-  tab = open_on(has_touch, with_names(roundabout(), name.trim()), trips: trips)
+  tab = open_page(
+    score: json.encode(with_names(roundabout(), name.trim())),
+    trips: json.encode([Trip { ..tour, name: trip_name }]),
+    has_touch: has_touch,
+  )
+  stay_on_ground_loop(tab)
   at_first = places(tab, many_widths)
   expect_steady(tab, at_first)
 
@@ -152,7 +153,8 @@ test "saving a trip doesn't move the grid, though it's the tenth or it ends a wa
 
   // Both tabs then have a badge, so their row wraps at one of these widths.
   widths = List.filled_by(40, i => 320 + 4 * i)
-  tab = open_on(false, roundabout(), trips: each(nine_trips, "[1"))
+  tab = open_page(score: json.encode(roundabout()), trips: each(nine_trips, "[1"))
+  stay_on_ground_loop(tab)
   at_first = places(tab, widths)
   tab.click("Record a trip")
   wait(1s)
@@ -162,9 +164,7 @@ test "saving a trip doesn't move the grid, though it's the tenth or it ends a wa
 }
 
 test "a still click writes one note, though it ends the warning of a damaged score" {
-  tab = open_blank_tab()
-  tab.store(:local, "score", "[1")
-  tab.visit("/")
+  tab = open_page(score: "[1")
   at_first = places(tab, [1280])
   tab.point_at("G5 on beat 2", 5, 5)
   tab.pointer_down()

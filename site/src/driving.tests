@@ -19,11 +19,23 @@ pub fn figure(tab: BrowserTab, selector: Str, attribute: Str) -> Text {
   (text.replace("%", "").to_float() else panic("it's a number")).to_fixed(1)
 }
 
-pub fn open_with(score: Score, browser: Str = "tab") -> BrowserTab {
+// `score` and `trips` are what the browser has stored. They're text, so that they can be damaged.
+pub fn open_page(
+  score: Text? = none,
+  trips: Text? = none,
+  has_touch: Bool = false,
+  browser: Str = "tab",
+) -> BrowserTab {
   tab = open_blank_tab(browser: browser)
-  tab.store(:local, "score", json.encode(score))
+  if has_touch { tab.add_touch_screen() }
+  tab.store(:local, "score", score)
+  tab.store(:local, "trips", trips)
   tab.visit("/")
   tab
+}
+
+pub fn open_with(score: Score, browser: Str = "tab") -> BrowserTab {
+  open_page(score: json.encode(score), browser: browser)
 }
 
 pub fn stored_score(tab: BrowserTab) -> Score {

@@ -1,5 +1,5 @@
 import test_tabs { BrowserTab, css, open_tab }
-import ./driving { FakeSpeaker, detail, headline, wait_for_beat }
+import ./driving { FakeSpeaker, detail, headline, open_page, wait_for_beat }
 import ./speaker { Speaker }
 import ./tones { Tone }
 
@@ -49,9 +49,7 @@ test "notes can be written with the keys" {
 }
 
 test "a tap writes one note" {
-  tab = test_tabs.open_blank_tab()
-  tab.add_touch_screen()
-  tab.visit("/")
+  tab = open_page(has_touch: true)
   tab.tap("B5 on beat 1")
   expect is_on(tab, "B5 on beat 1")
 }

@@ -1,5 +1,5 @@
 import test_tabs { css, open_tab }
-import ./driving { FakeSpeaker, choose, open_file }
+import ./driving { FakeSpeaker, choose, open_file, open_page }
 import ./speaker { Speaker }
 import ./starter { starter_score }
 import ./tones
@@ -45,9 +45,7 @@ test "links that share an id in a file can be edited apart" {
 }
 
 test "a saved score that's damaged is reported, and a copy of it is kept" {
-  tab = test_tabs.open_blank_tab()
-  tab.store(:local, "score", "[1")
-  tab.visit("/")
+  tab = open_page(score: "[1")
   expect tab.texts(css(".alert"))
     == ["The score that was saved here couldn't be read, so this is the example."]
   tab.click("Exit after beat 1")

@@ -1,7 +1,8 @@
 // Helpers that have the page render a trip, and measure what's in the file.
 import json
 import math { tau }
-import test_tabs { TestFile, becomes_true, open_blank_tab }
+import test_tabs { TestFile, becomes_true }
+import ./driving { open_page }
 import ./journey
 import ./score { Band, Score }
 import ./sketches { stays }
@@ -12,10 +13,7 @@ const sample_rate = 44_100.0
 pub fn download_trip(score: Score, stops: [(Band, Int)]) -> TestFile {
   saved =
     trip.trip_of(1, "Hop", journey.follow(score, stays(stops))) else panic("it's a valid trip")
-  tab = open_blank_tab()
-  tab.store(:local, "score", json.encode(score))
-  tab.store(:local, "trips", json.encode([saved]))
-  tab.visit("/")
+  tab = open_page(score: json.encode(score), trips: json.encode([saved]))
   tab.click("Trips")
   tab.click("Download Hop as sound")
   expect becomes_true(60s, () => tab.downloads().size == 1)

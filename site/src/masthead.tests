@@ -1,5 +1,5 @@
-import test_tabs { BoundingBox, BrowserTab, css, open_blank_tab, open_tab, wait }
-import ./driving { FakeSpeaker, headline }
+import test_tabs { BoundingBox, BrowserTab, css, open_tab, wait }
+import ./driving { FakeSpeaker, headline, open_page }
 import ./speaker { Speaker }
 
 with test_tabs, Speaker = FakeSpeaker {}
@@ -28,9 +28,7 @@ fn places(tab: BrowserTab, width: Int) -> List<BoundingBox> {
 
 test "at any width, playing, pausing and recording move no button on top, nor the shaft" {
   set_time_limit(240s)
-  tab = open_blank_tab()
-  if each(false, true) { tab.add_touch_screen() }
-  tab.visit("/")
+  tab = open_page(has_touch: each(false, true))
   at_first = widths.map(width => places(tab, width))
   for target in ["Play", "Record a trip", "Pause", "Save the trip"] {
     tab.click(target)

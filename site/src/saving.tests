@@ -1,7 +1,7 @@
 // Nothing that's made on the page is lost without a word.
 import json
 import test_tabs { BrowserTab, css, open_tab, wait }
-import ./driving { FakeSpeaker }
+import ./driving { FakeSpeaker, open_page }
 import ./samples { sample_trips }
 import ./score { Score }
 import ./speaker { Speaker }
@@ -140,9 +140,7 @@ test "whatever a tab saves, the work that it hasn't heard of is kept" {
 }
 
 test "saved trips that are damaged are reported, and a copy of them is kept" {
-  tab = test_tabs.open_blank_tab()
-  tab.store(:local, "trips", "[1")
-  tab.visit("/")
+  tab = open_page(trips: "[1")
   expect tab.texts(css(".alert"))
     == ["The trips that were saved here couldn't be read, so these are the examples."]
   tab.click("Trips")

@@ -1,5 +1,5 @@
 import test_tabs { css, open_tab, wait }
-import ./driving { FakeSpeaker, detail, headline, wait_for_beat }
+import ./driving { FakeSpeaker, detail, headline, open_page, wait_for_beat }
 import ./speaker { Speaker }
 import ./starter { starter_score }
 import ./tones { tones_of_beat }
@@ -138,9 +138,7 @@ test "a link's destination, length and exit all change the route" {
 }
 
 test "on a phone, Stop is just where Listen was" {
-  tab = test_tabs.open_blank_tab()
-  tab.add_touch_screen()
-  tab.visit("/")
+  tab = open_page(has_touch: true)
   tab.resize(390, 1800)
   listen = tab.bounding_box("Listen")
   tab.click("Listen")
@@ -149,9 +147,7 @@ test "on a phone, Stop is just where Listen was" {
 
 test "at any width, a link's Delete button is beside Listen" {
   set_time_limit(120s)
-  tab = test_tabs.open_blank_tab()
-  if each(false, true) { tab.add_touch_screen() }
-  tab.visit("/")
+  tab = open_page(has_touch: each(false, true))
   tab.click("Touchdown, to Ground")
 
   // A step is less than the room that the button takes, and the widths include 768 and 1280.

@@ -1,5 +1,5 @@
 import test_tabs { css, open_tab, wait }
-import ./driving { FakeSpeaker, beat_count, detail, figure, headline, wait_for_beat }
+import ./driving { FakeSpeaker, altitude, beat_count, detail, figure, headline, wait_for_beat }
 import ./starter { starter_score }
 import ./tones { tones_of_beat }
 
@@ -64,7 +64,7 @@ test "a held key drives the car until it's let go" {
   wait(1025ms)
   tab.key_up("w")
   wait(2s)
-  expect tab.attribute("Elevator", "aria-valuenow") == "180"
+  expect altitude(tab) == 180
 }
 
 test "the car follows a drag, and not the pointer after that" {
@@ -187,7 +187,7 @@ test "the car is drawn on the line between two bands when it's at that height" {
   tab.point_at("Elevator", 150, storm.y - cable.y)
   tab.pointer_down()
   wait(1s)
-  expect tab.attribute("Elevator", "aria-valuenow") is some("599" | "600")
+  expect altitude(tab) is 599 | 600
   expect (tab.attribute(css(".car"), "style") else "").contains("bottom: 66.")
 }
 

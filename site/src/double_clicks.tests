@@ -1,6 +1,6 @@
 // A double click that closes something acts once, and does nothing to what was under it.
 import test_tabs { BrowserTab, css, wait }
-import ./driving { FakeSpeaker, choose, open_my_score, stored_score }
+import ./driving { FakeSpeaker, choose, is_on, open_my_score, stored_score }
 import ./speaker { Speaker }
 import ./starter { starter_score }
 
@@ -49,7 +49,7 @@ test "a double click on Cancel, or on Help's Close, leaves my score alone" {
   }
 
   tab.reload()
-  expect stored_score(tab) == mine and tab.attribute("B5 on beat 1", "aria-pressed") == "true"
+  expect stored_score(tab) == mine and is_on(tab, "B5 on beat 1")
 }
 
 test "a double click on a yes gives just the example, and a click a second later writes a note" {
@@ -125,10 +125,10 @@ test "a quick click elsewhere is a separate one, and so are quick clicks on the 
   choose(tab, "Restore the example")
   wait(1s)
   press_at(tab, middle_of(tab, "Cancel"), pointer)
-  for is_on in [true, false, true] {
+  for is_written in [true, false, true] {
     wait(60ms)
     press_at(tab, cell, pointer)
-    expect tab.attribute("A5 on beat 2", "aria-pressed") == "{is_on}"
+    expect is_on(tab, "A5 on beat 2") == is_written
   }
 }
 
@@ -139,5 +139,5 @@ test "a click straight after a key has closed a menu is a separate one" {
   wait(100ms)
   tab.press("escape")
   press_at(tab, cell, :mouse)
-  expect tab.attribute("A5 on beat 2", "aria-pressed") == "true"
+  expect is_on(tab, "A5 on beat 2")
 }

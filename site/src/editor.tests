@@ -1,29 +1,25 @@
-import test_tabs { BrowserTab, css, open_tab }
-import ./driving { FakeSpeaker, detail, headline, open_page, wait_for_beat }
+import test_tabs { css, open_tab }
+import ./driving { FakeSpeaker, detail, headline, is_on, notes_on_grid, open_page, wait_for_beat }
 import ./speaker { Speaker }
 import ./tones { Tone }
 
 with test_tabs, Speaker = FakeSpeaker {}
 
-fn is_on(tab: BrowserTab, label: Str) -> Bool { tab.attribute(label, "aria-pressed") == "true" }
-
-fn note_count(tab: BrowserTab) -> Int { tab.count(css(".cell[aria-pressed=true]")) }
-
 test "a note is heard as it's written, and is saved" {
   tab = open_tab("/")
   tab.click("Orbit loop")
-  expect note_count(tab) == 14 and is_on(tab, "E5 on beat 2½")
+  expect notes_on_grid(tab) == 14 and is_on(tab, "E5 on beat 2½")
   tab.click("A4 on beat 3")
   expect Speaker.notes == [Tone { delay: 0.0, timbre: :lead(:bell, 69) }]
   tab.click("E5 on beat 2½")
   tab.reload()
   tab.click("Orbit loop")
-  expect note_count(tab) == 14 and is_on(tab, "A4 on beat 3") and not is_on(tab, "E5 on beat 2½")
+  expect notes_on_grid(tab) == 14 and is_on(tab, "A4 on beat 3") and not is_on(tab, "E5 on beat 2½")
 }
 
 test "a stroke is one step to undo, and ends when the mouse is let go off the grid" {
   tab = open_tab("/")
-  before = note_count(tab)
+  before = notes_on_grid(tab)
   tab.hover("B5 on beat 1")
   tab.pointer_down()
   tab.hover("B5 on beat 1½")
@@ -31,14 +27,14 @@ test "a stroke is one step to undo, and ends when the mouse is let go off the gr
   tab.hover(css("h1"))
   tab.pointer_up()
   tab.hover("B5 on beat 3")
-  expect note_count(tab) == before + 3
+  expect notes_on_grid(tab) == before + 3
   tab.click("B5 on beat 4")
   tab.click("Undo")
-  expect note_count(tab) == before + 3
+  expect notes_on_grid(tab) == before + 3
   tab.click("Undo")
-  expect note_count(tab) == before and tab.is_disabled("Undo")
+  expect notes_on_grid(tab) == before and tab.is_disabled("Undo")
   tab.click("Redo")
-  expect note_count(tab) == before + 3
+  expect notes_on_grid(tab) == before + 3
 }
 
 test "notes can be written with the keys" {
@@ -67,9 +63,9 @@ test "shortening a loop hides its end, and loses nothing" {
   tab = open_tab("/")
   tab.click("Orbit loop")
   tab.type("Length", "5 beats")
-  expect note_count(tab) == 6 and tab.count(css(".exit-line")) == 0
+  expect notes_on_grid(tab) == 6 and tab.count(css(".exit-line")) == 0
   tab.type("Length", "16 beats")
-  expect note_count(tab) == 14 and tab.count(css(".exit-line")) == 2
+  expect notes_on_grid(tab) == 14 and tab.count(css(".exit-line")) == 2
 }
 
 test "moving an exit changes a plan that's under way" {

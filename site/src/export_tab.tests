@@ -1,4 +1,4 @@
-import test_tabs { BrowserTab, css, open_tab, role }
+import test_tabs { BrowserTab, css, open_tab }
 import ./cues { example_rows }
 import ./driving { FakeSpeaker, open_with, rename_link }
 import ./score { Link }

@@ -1,6 +1,6 @@
 import test_tabs { BrowserTab, becomes_true, css, open_tab, wait }
 import ./cues { example_rows, rows_of }
-import ./driving { FakeSpeaker, beat_count, choose, open_with, rename_link }
+import ./driving { FakeSpeaker, choose, open_with, rename_link, save_in_another_tab }
 import ./listening
 import ./phrase { Note }
 import ./sketches
@@ -193,7 +193,7 @@ test "nor do another tab's" {
   set_time_limit(120s)
   tab = open_tab("/")
   start_export(tab)
-  tab.store(:local, "score", json.encode(Score { ..starter_score, tempo: 60, links: [] }))
+  save_in_another_tab(tab, Score { ..starter_score, tempo: 60, links: [] })
   expect tab.count(css(".export tbody tr")) == 7 and tab.downloads().is_empty()
   expect_the_example(arrival(tab))
 }

@@ -1,5 +1,5 @@
 import test_tabs { css, open_tab }
-import ./driving { FakeSpeaker, choose, open_file, open_page }
+import ./driving { FakeSpeaker, choose, notes_on_grid, open_file, open_page, stored_score }
 import ./speaker { Speaker }
 import ./starter { starter_score }
 import ./tones
@@ -12,13 +12,12 @@ test "a downloaded score opens again, over a blank one" {
   choose(tab, "Download the score")
   choose(tab, "Start a blank score")
   tab.click("Replace it")
-  expect tab.count(css(".cell[aria-pressed=true]")) == 0 and tab.count(css(".no-route")) == 2
+  expect notes_on_grid(tab) == 0 and tab.count(css(".no-route")) == 2
   choose(tab, "Restore the example")
   tab.click("Replace it")
   expect tab.texts(css("#tempo")) == ["112 bpm"]
   open_file(tab, tab.downloads()[0].body)
-  expect json.decode<Score>(tab.stored(:local, "score") else "")
-    == Score { ..starter_score, tempo: 90 }
+  expect stored_score(tab) == Score { ..starter_score, tempo: 90 }
   tab.click("Undo")
   expect tab.texts(css("#tempo")) == ["112 bpm"]
 }
@@ -60,7 +59,7 @@ test "a note or an exit that a file repeats is taken once" {
   open_file(tab, json.encode(score))
   tab.click("Play")
   expect Speaker.beats[0].0.size == tones.tones_of_beat(starter_score.ground.phrase, 0, 90).size
-  expect json.decode<Score>(tab.stored(:local, "score") else "").ground.exits == [3, 7, 15]
+  expect stored_score(tab).ground.exits == [3, 7, 15]
 }
 
 test "a link's name in a file is trimmed, cut to the editor's limit, and never blank" {
@@ -70,7 +69,7 @@ test "a link's name in a file is trimmed, cut to the editor's limit, and never b
   score.links[1].name = "  The long way up through the clouds"
   open_file(tab, json.encode(score))
   expect tab.count(css("dialog")) == 0
-  expect json.decode<Score>(tab.stored(:local, "score") else "").links.map(link => copy link.name)
+  expect stored_score(tab).links.map(link => copy link.name)
     == ["Link 1", "The long way up through", "Slingshot", "Cloudbreak", "Touchdown", "Re-entry"]
   expect tab.texts(css(".band-ground > * > .name"))
     == ["Link 1", "The long way up through", "Slingshot"]

@@ -1,12 +1,8 @@
 import test_tabs { BrowserTab, css, open_tab, wait }
-import ./driving { FakeSpeaker, headline }
+import ./driving { FakeSpeaker, altitude, headline, is_on }
 import ./speaker { Speaker }
 
 with test_tabs, Speaker = FakeSpeaker {}
-
-fn altitude(tab: BrowserTab) -> Int {
-  tab.attribute("Elevator", "aria-valuenow")?.to_int() else panic("the car has an altitude")
-}
 
 // Only a real browser's menus open, and choose by the letters that are typed. Measuring the page
 // moves the test there.
@@ -28,7 +24,7 @@ test "the keys play, call the car and undo" {
   expect headline(tab) == "Paused" and altitude(tab) == 450
   tab.click("Exit after beat 1")
   tab.press("ctrl+z")
-  expect tab.attribute("Exit after beat 1", "aria-pressed") == "false"
+  expect not is_on(tab, "Exit after beat 1")
 }
 
 test "typing a name drives nothing, and the playing music doesn't disturb it" {

@@ -1,6 +1,7 @@
-import json
 import test_tabs { BrowserTab, becomes_true, css, open_tab, wait }
-import ./driving { FakeSpeaker, beat_count, headline, open_with, wait_for_beat }
+import ./driving {
+  FakeSpeaker, altitude, beat_count, headline, open_with, stored_trips, wait_for_beat,
+}
 import ./score { Band, Link, Score }
 import ./sketches { silent_loop }
 import ./starter { starter_score }
@@ -10,10 +11,6 @@ import ./trip { Trip }
 with test_tabs, Speaker = FakeSpeaker {}
 
 fn program_line(tab: BrowserTab) -> List<Text> { tab.texts(css(".program > span")) }
-
-fn saved_trips(tab: BrowserTab) -> List<Trip> {
-  json.decode<List<Trip>>(tab.stored(:local, "trips") else return [])
-}
 
 test "what's recorded is what the same score would do again" {
   set_time_limit(120s)
@@ -34,7 +31,7 @@ test "what's recorded is what the same score would do again" {
   wait(7s)
   tab.click("Save the trip")
   expect tab.is_visible("Trip 1 is saved under Trips.") and program_line(tab).is_empty()
-  saved = saved_trips(tab)[0]
+  saved = stored_trips(tab)[0]
   expect trip.clock_text(saved.altitudes.size) == "0:09"
   expect saved.recorded.links == 2 and saved.recorded.cancellations == 1
   expect saved.recorded == trip.outcome_of(journey.follow(starter_score, saved.altitudes))
@@ -97,7 +94,7 @@ test "a recording that's stopped before it begins saves nothing" {
   tab.click("Record a trip")
   tab.click("Save the trip")
   wait(2s)
-  expect saved_trips(tab).is_empty() and program_line(tab).is_empty()
+  expect stored_trips(tab).is_empty() and program_line(tab).is_empty()
 }
 
 test "a recording saves itself at two minutes" {
@@ -105,7 +102,7 @@ test "a recording saves itself at two minutes" {
   tab = open_tab("/")
   tab.click("Record a trip")
   wait(122s)
-  expect saved_trips(tab)[0].altitudes.size == 2401 and tab.is_visible("Record a trip")
+  expect stored_trips(tab)[0].altitudes.size == 2401 and tab.is_visible("Record a trip")
 }
 
 test "taking hold of the elevator ends a replay, and the music goes on" {
@@ -115,7 +112,7 @@ test "taking hold of the elevator ends a replay, and the music goes on" {
   expect program_line(tab) == ["Replaying The grand tour, 0:03 of 0:48"]
   tab.press_in("Elevator", "home")
   wait_for_beat(tab, 12)
-  expect program_line(tab).is_empty() and tab.attribute("Elevator", "aria-valuenow") == "0"
+  expect program_line(tab).is_empty() and altitude(tab) == 0
 }
 
 test "taking hold of the elevator calls off a replay that's waiting for a link" {
@@ -126,7 +123,7 @@ test "taking hold of the elevator calls off a replay that's waiting for a link" 
   tab.click("Replay Cold feet")
   tab.press_in("Elevator", "home")
   wait(1800ms)
-  expect program_line(tab).is_empty() and tab.attribute("Elevator", "aria-valuenow") == "0"
+  expect program_line(tab).is_empty() and altitude(tab) == 0
 }
 
 test "letting go of a key doesn't stop a car that has since been called to a band" {
@@ -136,7 +133,7 @@ test "letting go of a key doesn't stop a car that has since been called to a ban
   tab.press("2")
   tab.key_up("w")
   wait(3s)
-  expect tab.attribute("Elevator", "aria-valuenow") == "450"
+  expect altitude(tab) == 450
 }
 
 test "the car goes where it was last sent, whatever came before" {
@@ -148,9 +145,9 @@ test "the car goes where it was last sent, whatever came before" {
   held = each("w", "s", "up")
   tab.key_down(held)
   if each(false, true) { tab.click(each("Replay Cold feet", "Record a trip")) }
-  (key, altitude) = each(("1", "150"), ("end", "899"))
+  (key, goal) = each(("1", 150), ("end", 899))
   tab.press_in("Elevator", key)
   tab.key_up(held)
   wait(1500ms)
-  expect tab.attribute("Elevator", "aria-valuenow") == altitude
+  expect altitude(tab) == goal
 }

@@ -2,7 +2,8 @@
 import json
 import test_tabs { BrowserTab, css, open_tab, wait }
 import ./driving {
-  FakeSpeaker, beat_count, choose, open_file, open_with, stored_score, wait_for_beat,
+  FakeSpeaker, choose, notes_on_grid, open_file, open_with, save_in_another_tab, stored_score,
+  wait_for_beat,
 }
 import ./edits
 import ./score { Score }
@@ -61,7 +62,7 @@ test "a score is lost just when that very score was given up" {
 
   meanwhile = Meanwhile.all[each(0..Meanwhile.all.size)]
   if meanwhile != :nothing {
-    tab.store(:local, "score", json.encode(other_tabs), is_heard: meanwhile == :heard_edit)
+    save_in_another_tab(tab, other_tabs, is_heard: meanwhile == :heard_edit)
   }
 
   answer = each("Download it first", "Replace it", "Cancel", "escape", "reload")
@@ -98,7 +99,7 @@ test "a score can be downloaded first, and Undo still brings it back" {
   tab.click("Download it first")
   expect tab.downloads().map(file => (copy file.name, json.decode<Score>(file.text())))
     == [("space-elevator-score.json", mine)]
-  expect tab.count(css(".cell[aria-pressed=true]")) == 0 and tab.count(css("nav .name")) == 0
+  expect notes_on_grid(tab) == 0 and tab.count(css("nav .name")) == 0
   tab.click("Undo")
   expect stored_score(tab) == mine and tab.count(css("nav .name")) == 6
 }
@@ -137,7 +138,7 @@ test "nothing asks before the example is replaced, even if an edit was made and 
 
 test "a tab that still shows the example doesn't replace work that it hasn't heard of" {
   tab = open_tab("/")
-  tab.store(:local, "score", json.encode(other_tabs), is_heard: false)
+  save_in_another_tab(tab, other_tabs, is_heard: false)
   _ = give(tab, Command.all[each(0..Command.all.size)])
   expect stored_score(tab) == other_tabs
 }

@@ -1,6 +1,7 @@
-import json
 import test_tabs { BrowserTab, css, open_tab, role, wait }
-import ./driving { FakeSpeaker, choose, detail, headline, wait_for_beat }
+import ./driving {
+  FakeSpeaker, choose, detail, headline, notes_on_grid, save_in_another_tab, wait_for_beat,
+}
 import ./sketches { silent_link, silent_loop }
 import ./speaker { Speaker }
 
@@ -60,7 +61,7 @@ test "a band with no route is flagged, in the direction that lacks one" {
 test "a blank score's verdict has a sentence for each band" {
   tab = open_tab("/")
   choose(tab, "Start a blank score")
-  expect tab.count(css("dialog")) == 0 and tab.count(css(".cell[aria-pressed=true]")) == 0
+  expect tab.count(css("dialog")) == 0 and notes_on_grid(tab) == 0
   tab.click(css("[role=tab]:has(.danger)"))
   expect tab.texts(css(".verdict")) == [
     "There's no route from Ground to Storm or Orbit. "
@@ -78,7 +79,7 @@ test "whichever links there are, the verdict says once where each band can't get
     linked = List.filled_by(6, i => i).filter(i => ((bits >> i) & 1) == 1).map(i => pairs[i])
     links = linked.map(((from, to)) => silent_link(from, to, 1))
     written = Score { tempo: 120, ground: short, storm: short, orbit: short, links }
-    tab.store(:local, "score", json.encode(written))
+    save_in_another_tab(tab, written)
 
     // With three bands, a route is one link or two.
     var sentences = List<Text>()

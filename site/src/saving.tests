@@ -1,7 +1,7 @@
 // Nothing that's made on the page is lost without a word.
 import json
 import test_tabs { BrowserTab, css, open_tab, wait }
-import ./driving { FakeSpeaker, open_page }
+import ./driving { FakeSpeaker, is_on, open_page, save_in_another_tab, stored_score, stored_trips }
 import ./samples { sample_trips }
 import ./score { Score }
 import ./speaker { Speaker }
@@ -86,10 +86,9 @@ test "the browser asks before a reload just when that would lose something" {
   expect is_asked == (finish(leaving) != finish(staying))
 }
 
-// A tab that's frozen, or kept for the Back button, doesn't hear what other tabs save.
 test "an edit in a tab that has been asleep doesn't erase what another tab wrote" {
   tab = open_tab("/")
-  tab.store(:local, "score", json.encode(Score { ..starter_score, tempo: 77 }), is_heard: false)
+  save_in_another_tab(tab, Score { ..starter_score, tempo: 77 }, is_heard: false)
   tab.click("Exit after beat 1")
   expect tab.is_visible(
     "Another tab had changed the score, so here is its version. Please try again."
@@ -97,7 +96,7 @@ test "an edit in a tab that has been asleep doesn't erase what another tab wrote
   expect tab.value("Tempo") == "77" and tab.is_disabled("Undo")
   tab.click("Exit after beat 1")
   tab.reload()
-  expect tab.value("Tempo") == "77" and tab.attribute("Exit after beat 1", "aria-pressed") == "true"
+  expect tab.value("Tempo") == "77" and is_on(tab, "Exit after beat 1")
 }
 
 test "edits that couldn't be stored go on adding up, and are stored once there's room" {
@@ -128,15 +127,15 @@ test "whatever a tab saves, the work that it hasn't heard of is kept" {
   for target in ["Exit after beat 1", "Exit after beat 2", "Undo"] { tab.click(target) }
   newer_score = Score { ..starter_score, tempo: 77 }
   newer_trip = Trip { ..sample_trips[1], id: 3, name: "Boss fight" }
-  tab.store(:local, "score", json.encode(newer_score), is_heard: false)
+  save_in_another_tab(tab, newer_score, is_heard: false)
   tab.store(:local, "trips", json.encode(sample_trips + [newer_trip]), is_heard: false)
   for target in clicks {
     tab.click(target)
     wait(200ms)
   }
 
-  expect json.decode<Score>(tab.stored(:local, "score") else "") == newer_score
-  expect json.decode<List<Trip>>(tab.stored(:local, "trips") else "").has(newer_trip)
+  expect stored_score(tab) == newer_score
+  expect stored_trips(tab).has(newer_trip)
 }
 
 test "saved trips that are damaged are reported, and a copy of them is kept" {

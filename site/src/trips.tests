@@ -1,5 +1,5 @@
 import test_tabs { BrowserTab, css, open_tab, wait }
-import ./driving { FakeSpeaker, figure, headline, wait_for_beat }
+import ./driving { FakeSpeaker, altitude, figure, headline, wait_for_beat }
 import ./speaker { Speaker }
 
 with test_tabs, Speaker = FakeSpeaker {}
@@ -85,7 +85,7 @@ test "with no edits, a replay moves and sounds just as the recording did" {
   Speaker.beats = []
   tab.click("Replay Trip 1")
   wait(125ms)
-  expect tab.attribute("Elevator", "aria-valuenow") == "180"
+  expect altitude(tab) == 180
   wait(9900ms)
   expect recorded.size == 21 and Speaker.beats.map(beat => beat.0) == recorded
 }

@@ -1,12 +1,12 @@
 // Undo reaches every score that was replaced, however much has been written since.
-import test_tabs { BrowserTab, css, open_tab }
-import ./driving { FakeSpeaker, choose, open_my_score, stored_score }
+import test_tabs { BrowserTab, css }
+import ./driving { FakeSpeaker, choose, is_on, open_my_score, stored_score }
 import ./score { Score }
 import ./speaker { Speaker }
 
 with test_tabs, Speaker = FakeSpeaker {}
 
-fn note_count(tab: BrowserTab) -> Int { stored_score(tab).ground.phrase.notes.size }
+fn stored_ground_notes(tab: BrowserTab) -> Int { stored_score(tab).ground.phrase.notes.size }
 
 fn click_cells(tab: BrowserTab, count: Int) {
   for i in 0..count { tab.click(css("#cell-{i / 32}-{i % 32}")) }
@@ -31,13 +31,13 @@ test "after 500 notes, Undo takes off 200 singly and comes to my score, and Redo
   latest = stored_score(tab)
   for presses in 1..=200 {
     tab.click("Undo")
-    expect note_count(tab) == 500 - presses
+    expect stored_ground_notes(tab) == 500 - presses
   }
 
   expect undoes_to(tab, mine)
-  expect tab.attribute("B5 on beat 1", "aria-pressed") == "true" and tab.count(css(".name")) == 6
+  expect is_on(tab, "B5 on beat 1") and tab.count(css(".name")) == 6
   while tab.is_enabled("Redo") { tab.click("Redo") }
-  expect stored_score(tab) == latest and note_count(tab) == 500
+  expect stored_score(tab) == latest and stored_ground_notes(tab) == 500
 }
 
 test "Undo comes to each of two replaced scores, past a sweep of the tempo and 250 notes" {
@@ -55,7 +55,7 @@ test "Undo comes to each of two replaced scores, past a sweep of the tempo and 2
 
   tab.click("C5 on beat 2")
   one_note = stored_score(tab)
-  expect note_count(tab) == 1 and one_note.tempo == 112
+  expect stored_ground_notes(tab) == 1 and one_note.tempo == 112
   choose(tab, "Restore the example")
   tab.click("Replace it")
   click_cells(tab, 250)

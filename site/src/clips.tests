@@ -42,7 +42,7 @@ test "links with the same name, or with no letters, have files of their own" {
   ]
 }
 
-test "names that differ only in what's dropped or cut have files of their own too" {
+test "links whose names differ only in what's dropped or cut have files of their own" {
   (first, second, plain) = each(
     ("Lift-off", "LIFT OFF!", "ground-to-storm-lift-off"),
     ("🚀", "雷", "ground-to-storm"),
@@ -91,7 +91,9 @@ test "a name is cut to 24 characters once it's joined, less any final hyphen" {
   expect slug("{"!".repeat(30)}a{" ".repeat(30)}b") == "a-b"
 }
 
-test "any name gives what the rule's own words do" (picks: List<u8>) {
+test "any name's slug is its runs of letters and digits, joined by hyphens and cut to 24" (
+  picks: List<u8>,
+) {
   pieces = ["Az", "Z", "a09", "longerword", " ", "-", "/", ":", "@", "[", "`", "\{", "é", "\n"]
   chosen = picks.map(pick => pick % pieces.size)
   runs = chosen.map(i => if i < 4 { pieces[i] } else { " " }).join("").lower_ascii()

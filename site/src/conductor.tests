@@ -22,12 +22,14 @@ fn stay_on_ground_loop(tab: BrowserTab) {
   tab.click("Ground loop")
 }
 
-// Where the grid is on the page at each width, however far that's scrolled.
-fn places(tab: BrowserTab, widths: [Int]) -> List<(Int, F64, F64)> {
+// Where the grid is on the page in a window of this width, however far that's scrolled.
+data GridCorner { width: Int, x: F64, y: F64 }
+
+fn grid_corners(tab: BrowserTab, widths: [Int]) -> List<GridCorner> {
   widths.map(width => {
     tab.resize(width, 900)
     [page, grid] = tab.bounding_boxes(css("main, .roll")) else panic("there's one of each")
-    (width, grid.x - page.x, grid.y - page.y)
+    GridCorner { width, x: grid.x - page.x, y: grid.y - page.y }
   })
 }
 
@@ -53,10 +55,10 @@ test "the grid stays put from before the tour until after its end" {
   score = each(starter_score, with_names(starter_score, "W".repeat(24)))
   tab = open_page(score: json.encode(score), has_touch: each(false, true))
   stay_on_ground_loop(tab)
-  at_first = places(tab, widths)
+  at_first = grid_corners(tab, widths)
   tab.click("Take the tour")
   for _ in 0..26 {
-    expect places(tab, widths) == at_first
+    expect grid_corners(tab, widths) == at_first
     wait(2s)
   }
 
@@ -97,11 +99,11 @@ fn is_legible(tab: BrowserTab) -> Bool {
     and tab.bounding_box(css(".chart")).height >= 56.0
 }
 
-fn expect_steady(tab: BrowserTab, at_first: [(Int, F64, F64)]) {
+fn expect_steady(tab: BrowserTab, at_first: [GridCorner]) {
   said = "{headline(tab)}. {detail(tab)}"
-  for place in at_first {
-    expect (said, places(tab, [place.0])[0]) == (said, place)
-    expect (said, place.0, is_legible(tab)) == (said, place.0, true)
+  for corner in at_first {
+    expect (said, grid_corners(tab, [corner.width])[0]) == (said, corner)
+    expect (said, corner.width, is_legible(tab)) == (said, corner.width, true)
   }
 }
 
@@ -115,7 +117,7 @@ test "in every state of the music, the grid stays put and the panel can be read"
     has_touch: has_touch,
   )
   stay_on_ground_loop(tab)
-  at_first = places(tab, many_widths)
+  at_first = grid_corners(tab, many_widths)
   expect_steady(tab, at_first)
 
   tab.click("Trips")
@@ -155,21 +157,21 @@ test "saving a trip doesn't move the grid, though it's the tenth or it ends a wa
   widths = List.filled_by(40, i => 320 + 4 * i)
   tab = open_page(score: json.encode(roundabout()), trips: each(nine_trips, "[1"))
   stay_on_ground_loop(tab)
-  at_first = places(tab, widths)
+  at_first = grid_corners(tab, widths)
   tab.click("Record a trip")
   wait(1s)
   tab.click("Save the trip")
   expect tab.is_visible("Trip 1 is saved under Trips.")
-  expect places(tab, widths) == at_first
+  expect grid_corners(tab, widths) == at_first
 }
 
 test "a still click writes one note, though it ends the warning of a damaged score" {
   tab = open_page(score: "[1")
-  at_first = places(tab, [1280])
+  at_first = grid_corners(tab, [1280])
   tab.point_at("G5 on beat 2", 5, 5)
   tab.pointer_down()
   wait(200ms)
   tab.pointer_up()
-  expect places(tab, [1280]) == at_first
+  expect grid_corners(tab, [1280]) == at_first
   expect stored_score(tab).ground.phrase.notes.size == starter_score.ground.phrase.notes.size + 1
 }

@@ -28,7 +28,7 @@ pub fn rows_of(sheet: CueSheet) -> List<Text> {
   })
 }
 
-test "the example's cue sheet" {
+test "the example's cue sheet has its tempo, where to start, and what follows each clip" {
   sheet = sheet_of(starter_score)
   expect rows_of(sheet) == example_rows
   expect json.encode(sheet).starts_with(

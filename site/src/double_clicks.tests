@@ -52,7 +52,7 @@ test "a double click on Cancel, or on Help's Close, leaves my score alone" {
   expect stored_score(tab) == mine and is_on(tab, "B5 on beat 1")
 }
 
-test "a double click on a yes gives just the example, and a click a second later writes a note" {
+test "a double click that agrees to restore the example does no more, but a later click counts" {
   set_time_limit(120s)
   (tab, mine) = open_my_score()
   (button, downloads) = each(("Replace it", 0), ("Download it first", 1))

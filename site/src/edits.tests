@@ -50,7 +50,7 @@ test "a score is the same with other ids, and with its notes and exits in anothe
   expect is_same(written, other)
 }
 
-test "any other edit makes a score differ, even one that's past the end of a phrase" {
+test "each kind of edit makes a score differ, even one that's past the end of a phrase" {
   var edited = copy starter_score
   match each(0..10) {
     0 => edited.tempo = 113

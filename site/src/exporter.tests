@@ -128,7 +128,7 @@ test "a loop that's cut in the middle of a chord still sounds like one pass of i
   expect largest_difference(mix, samples_of(trip.body)) <= 3
 }
 
-test "so does one that's cut anywhere, at a tempo whose beats aren't whole samples" {
+test "a loop that's cut anywhere sounds like one pass, though its beats aren't whole samples" {
   set_time_limit(120s)
   var score = Score { ..starter_score, tempo: 97, links: [] }
   score.ground.exits = [0, 2, 10, 12, 14]
@@ -161,7 +161,7 @@ test "a clip starts on its first beat, and has only its own beats' notes" {
     name => List
       .filled_by(zip.length(name) / 882, i => i * 20)
       .first_where(
-        ms => listening.strength(listening.clip(zip.file(name), F64(ms) / 1000.0, 0.019), 880.0)
+        ms => listening.strength(listening.excerpt(zip.file(name), F64(ms) / 1000.0, 0.019), 880.0)
           > 200.0
       )
   )
@@ -170,7 +170,7 @@ test "a clip starts on its first beat, and has only its own beats' notes" {
 
 fn status(tab: BrowserTab) -> Text { tab.texts(css(".export .controls p")).join("") }
 
-test "edits that are made meanwhile don't reach the ZIP, and the music goes on" {
+test "edits during an export don't reach the ZIP, and the music goes on" {
   set_time_limit(120s)
   tab = open_tab("/")
   tab.click("Play")
@@ -189,7 +189,7 @@ test "edits that are made meanwhile don't reach the ZIP, and the music goes on" 
   expect status(tab) == "Exported 13 clips in space-elevator-music.zip."
 }
 
-test "nor do another tab's" {
+test "another tab's edits during an export don't reach the ZIP" {
   set_time_limit(120s)
   tab = open_tab("/")
   start_export(tab)
@@ -215,7 +215,7 @@ test "after Cancel at any stage, only the next export arrives" {
   expect zip.sheet().tempo == 120 and zip.length("ground-1-4.wav") == 264_600
 }
 
-test "a second press starts nothing, and exporting changes neither the score, the trips nor Undo" {
+test "a second press starts no export, and one changes neither the score, the trips nor Undo" {
   set_time_limit(120s)
   tab = open_tab("/")
   tab.click("Exit after beat 1")

@@ -168,7 +168,7 @@ test "however its frames come, a game neither rushes, skips nor holds back a cli
   for lead in [0.1, 0.0] { expect_in_time(spaced, lead) }
 }
 
-test "nor does it after a pause that ends just before or after a clip is due" {
+test "a game keeps time after a pause that ends just before or after a clip is due" {
   for hundredths in 200..300 {
     steady = List.filled(300, (1.0 / 60.0, Band.ground))
     frames = [(0.0, Band.ground), (F64(hundredths) / 100.0, Band.ground)] + steady

@@ -20,9 +20,9 @@ pub fn download_trip(score: Score, stops: [(Band, Int)]) -> TestFile {
   tab.downloads()[0]
 }
 
-// A piece of one channel, in seconds. It's faded in and out, so that one pitch doesn't smear
+// A part of one channel, in seconds. It's faded in and out, so that one pitch doesn't smear
 // over its neighbors.
-pub fn clip(file: [u8], start: F64, length: F64, channel: Int = 0) -> List<F64> {
+pub fn excerpt(file: [u8], start: F64, length: F64, channel: Int = 0) -> List<F64> {
   first = (start * sample_rate).to_int() else panic("the start is a number")
   size = (length * sample_rate).to_int() else panic("the length is a number")
   List.filled_by(size, i => {

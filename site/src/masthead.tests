@@ -21,7 +21,7 @@ test "on a phone, a second press where Play was pauses the music" {
 // A row can wrap differently over just a few pixels, so the narrow widths are close together.
 const widths = List.filled_by(40, i => 320 + 4 * i) + List.filled_by(30, i => 480 + 40 * i)
 
-fn places(tab: BrowserTab, width: Int) -> List<BoundingBox> {
+fn button_and_shaft_boxes(tab: BrowserTab, width: Int) -> List<BoundingBox> {
   tab.resize(width, 800)
   tab.bounding_boxes(css(".masthead button, .shaft"))
 }
@@ -29,12 +29,13 @@ fn places(tab: BrowserTab, width: Int) -> List<BoundingBox> {
 test "at any width, playing, pausing and recording move no button on top, nor the shaft" {
   set_time_limit(240s)
   tab = open_page(has_touch: each(false, true))
-  at_first = widths.map(width => places(tab, width))
+  at_first = widths.map(width => button_and_shaft_boxes(tab, width))
   for target in ["Play", "Record a trip", "Pause", "Save the trip"] {
     tab.click(target)
     wait(600ms)
     for i, width in widths {
-      expect (target, width, places(tab, width)) == (target, width, copy at_first[i])
+      expect (target, width, button_and_shaft_boxes(tab, width))
+        == (target, width, copy at_first[i])
     }
   }
 }

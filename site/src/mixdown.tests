@@ -1,11 +1,11 @@
 import test_tabs
-import ./listening { clip, download_trip }
+import ./listening { download_trip, excerpt, strength }
 import ./phrase { Note }
 import ./sketches { silent_link, silent_loop, steady_score }
 
 // How much of a pitch there is, for a tenth of a second from the start of a beat.
-fn strength(file: [u8], channel: Int, beat: Int, hertz: F64) -> F64 {
-  listening.strength(clip(file, F64(beat) * 0.5, 0.1, channel: channel), hertz)
+fn strength_on_beat(file: [u8], channel: Int, beat: Int, hertz: F64) -> F64 {
+  strength(excerpt(file, F64(beat) * 0.5, 0.1, channel: channel), hertz)
 }
 
 test "a trip's file has each section's note on its beat, and finishes its last link"
@@ -26,8 +26,10 @@ test "a trip's file has each section's note on its beat, and finishes its last l
   file = saved.body
   expect saved.name == "Hop.wav" and file.size == 44 + 12 * 44_100 * 4
   for channel in 0..2 {
-    expect strength(file, channel, 13, 880.0) > 20.0 * strength(file, channel, 12, 880.0)
-    expect strength(file, channel, 15, 587.3) > 20.0 * strength(file, channel, 14, 587.3)
+    expect strength_on_beat(file, channel, 13, 880.0)
+      > 20.0 * strength_on_beat(file, channel, 12, 880.0)
+    expect strength_on_beat(file, channel, 15, 587.3)
+      > 20.0 * strength_on_beat(file, channel, 14, 587.3)
   }
 }
 

@@ -20,7 +20,11 @@ test "each worst trip of the starter score waits as long as the report says" {
   if from != to { expect_worst_trip_to_match(starter_score, from, to) }
 }
 
-test "so does a worst trip of any score" (sketch: Sketch, from: Band, to: Band) {
+test "a worst trip of any score waits as long as the report says" (
+  sketch: Sketch,
+  from: Band,
+  to: Band,
+) {
   if from != to { expect_worst_trip_to_match(sketch.score(), from, to) }
 }
 

@@ -1,6 +1,6 @@
 // These listen to the synth through a WAV file. At 60 beats a minute, a step is half a second.
 import test_tabs
-import ./listening { clip, download_trip, strength }
+import ./listening { download_trip, excerpt, strength }
 import ./phrase { Note, Phrase }
 import ./score { Loop, Score, Tempo }
 import ./sketches { silence }
@@ -16,7 +16,7 @@ fn render(written: Phrase) -> List<u8> {
 // This counts from middle C, and not from the A that the synth does.
 fn frequency_of(pitch: Int) -> F64 { 261.626 * 1.059463.pow(F64(pitch - 60)) }
 
-// The MIDI pitches in a clip, loudest first.
+// The MIDI pitches in an excerpt, loudest first.
 fn pitches_in(samples: [F64]) -> List<Int> {
   List
     .filled_by(72, i => 28 + i)
@@ -28,9 +28,9 @@ fn pitches_in(samples: [F64]) -> List<Int> {
 // The note is the loudest thing there, and is absent until its moment. A low note takes longer to
 // make out, so it's given a longer `rise`.
 fn expect_note(file: [u8], pitch: Int, at: F64, rise: F64) {
-  expect pitches_in(clip(file, at, 3.0 * rise))[0] == pitch
-  before = strength(clip(file, at - rise, rise), frequency_of(pitch))
-  expect strength(clip(file, at, rise), frequency_of(pitch)) > 10.0 * before
+  expect pitches_in(excerpt(file, at, 3.0 * rise))[0] == pitch
+  before = strength(excerpt(file, at - rise, rise), frequency_of(pitch))
+  expect strength(excerpt(file, at, rise), frequency_of(pitch)) > 10.0 * before
 }
 
 test "each voice has its own overtones, and plays the written pitch on the beat or off it" {
@@ -43,7 +43,7 @@ test "each voice has its own overtones, and plays the written pitch on the beat 
   expect_note(file, 69, 3.5, 0.03)
 
   // This is brief, since the brass's two waves soon begin to cancel each other.
-  attack = clip(file, 3.5, 0.04)
+  attack = excerpt(file, 3.5, 0.04)
   expect [2, 3, 4].filter(n => strength(attack, 440.0 * F64(n)) > 0.04 * strength(attack, 440.0))
     == overtones
 }
@@ -60,15 +60,15 @@ test "the bass plays the root, fifth or octave of its bar's chord, on the beat o
   expect_note(file, 40, 1.0, 0.08)
   expect_note(file, 47, 2.5, 0.08)
   expect_note(file, 41, 4.5, 0.08)
-  expect pitches_in(clip(file, 6.0, 0.25))[0] == 53
+  expect pitches_in(excerpt(file, 6.0, 0.25))[0] == 53
 }
 
 test "the pad holds each bar's chord, and then stops" {
   set_time_limit(120s)
   file = render(Phrase { ..silence(8), chords: [:c_major, :d_minor, :c_major, :c_major] })
-  expect [0.0, 3.0].all(at => pitches_in(clip(file, at, 1.0))[..3].sorted() == [52, 55, 60])
-  expect [4.0, 7.0].all(at => pitches_in(clip(file, at, 1.0))[..3].sorted() == [53, 57, 62])
-  expect clip(file, 11.0, 1.0).all(sample => sample == 0.0)
+  expect [0.0, 3.0].all(at => pitches_in(excerpt(file, at, 1.0))[..3].sorted() == [52, 55, 60])
+  expect [4.0, 7.0].all(at => pitches_in(excerpt(file, at, 1.0))[..3].sorted() == [53, 57, 62])
+  expect excerpt(file, 11.0, 1.0).all(sample => sample == 0.0)
 }
 
 // Noise is uneven, so each range is measured at many frequencies, this far apart.
@@ -84,7 +84,7 @@ fn Range.is_in(self, samples: [F64]) -> Bool {
 
 // The ranges that are heard just after this moment, and not just before it.
 fn struck_at(file: [u8], at: F64) -> List<Range> {
-  (before, after) = (clip(file, at - 0.04, 0.04), clip(file, at, 0.04))
+  (before, after) = (excerpt(file, at - 0.04, 0.04), excerpt(file, at, 0.04))
   Range.all.filter(range => range.is_in(after) and not range.is_in(before))
 }
 
@@ -108,8 +108,8 @@ test "each drum has its own range, and is struck on the beat or off it" {
 // how far it is from its loudness one swell earlier, as a percentage of the file's loudest sample.
 fn pad_jolt(file: [u8], pitch: Int, at: F64) -> Int {
   hertz = frequency_of(pitch)
-  now = strength(clip(file, at, 0.1), hertz)
-  earlier = strength(clip(file, at - 1.0 / (0.004 * hertz), 0.1), hertz)
+  now = strength(excerpt(file, at, 0.1), hertz)
+  earlier = strength(excerpt(file, at - 1.0 / (0.004 * hertz), 0.1), hertz)
   ((now - earlier).abs() / 300.0).round().to_int() else panic("it's a number")
 }
 

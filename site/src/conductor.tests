@@ -1,7 +1,9 @@
 // Whatever the page says about the music, the grid below it stays where it is.
 import json
 import test_tabs { BrowserTab, becomes_true, css, open_tab, wait }
-import ./driving { FakeSpeaker, detail, headline, open_page, stored_score, wait_for_beat }
+import ./driving {
+  FakeSpeaker, detail, first_visit, headline, open_page, stored_score, wait_for_beat,
+}
 import ./phrase { Note }
 import ./samples { tour }
 import ./score { Link, Score }
@@ -174,4 +176,17 @@ test "a still click writes one note, though it ends the warning of a damaged sco
   tab.pointer_up()
   expect grid_corners(tab, [1280]) == at_first
   expect stored_score(tab).ground.phrase.notes.size == starter_score.ground.phrase.notes.size + 1
+}
+
+test "a warning that has ended keeps its room until another tab is chosen" {
+  set_time_limit(120s)
+  with_no_warning = grid_corners(first_visit(browser: "another"), [1280])
+  tab = open_page(score: "[1")
+  with_warning = grid_corners(tab, [1280])
+  expect tab.texts(css(".alert")).size == 1 and with_warning != with_no_warning
+  tab.click("B5 on beat 1")
+  expect tab.texts(css(".alert")).is_empty() and grid_corners(tab, [1280]) == with_warning
+  tab.click("Waits")
+  tab.click("Score")
+  expect tab.count(css(".alert")) == 0 and grid_corners(tab, [1280]) == with_no_warning
 }

@@ -25,10 +25,16 @@ pub fn open_with(score: Score, browser: Str = "tab") -> BrowserTab {
   open_page(score: json.encode(score), browser: browser)
 }
 
-// A first visit, with one note added to the example.
-pub fn open_my_score(browser: Str = "tab") -> (BrowserTab, Score) {
+// The window is tall enough to show the whole grid.
+pub fn first_visit(browser: Str = "tab") -> BrowserTab {
   tab = open_tab("/", browser: browser)
   tab.resize(1280, 900)
+  tab
+}
+
+// A first visit, with one note added to the example.
+pub fn open_my_score(browser: Str = "tab") -> (BrowserTab, Score) {
+  tab = first_visit(browser: browser)
   tab.click("B5 on beat 1")
   (tab, stored_score(tab))
 }

@@ -1,5 +1,7 @@
-import test_tabs { css, open_tab }
-import ./driving { FakeSpeaker, detail, headline, is_on, notes_on_grid, open_page, wait_for_beat }
+import test_tabs { css, open_tab, wait }
+import ./driving {
+  FakeSpeaker, detail, first_visit, headline, is_on, notes_on_grid, open_page, wait_for_beat,
+}
 import ./speaker { Speaker }
 import ./tones { Tone }
 
@@ -35,6 +37,33 @@ test "a stroke is one step to undo, and ends when the mouse is let go off the gr
   expect notes_on_grid(tab) == before and tab.is_disabled("Undo")
   tab.click("Redo")
   expect notes_on_grid(tab) == before + 3
+}
+
+test "a stroke that begins on a note rubs notes out, writes none, and is one step to undo" {
+  tab = first_visit()
+  tab.click("Storm loop")
+  cells = ["1", "1½", "2", "2½"].map(beat => "A4 on beat {beat}")
+  at_first = notes_on_grid(tab)
+  tab.hover(cells[0])
+  tab.pointer_down()
+  for cell in cells[1..] { tab.hover(cell) }
+  tab.pointer_up()
+  expect not cells.any(cell => is_on(tab, cell)) and notes_on_grid(tab) == at_first - 3
+  tab.press("ctrl+z")
+  expect cells.map(cell => is_on(tab, cell)) == [true, true, false, true]
+  expect notes_on_grid(tab) == at_first and tab.is_disabled("Undo")
+  tab.press("ctrl+shift+z")
+  expect not cells.any(cell => is_on(tab, cell)) and notes_on_grid(tab) == at_first - 3
+}
+
+test "a right click neither writes a note nor drives the car" {
+  tab = first_visit()
+  tab.right_click("B5 on beat 1")
+  tab.right_click("Elevator")
+  wait(1s)
+  expect not is_on(tab, "B5 on beat 1") and tab.is_disabled("Undo")
+  expect tab.texts(css(".height")) == ["36 m"]
+  expect headline(tab) == "Take the elevator for a ride" and Speaker.beats.is_empty()
 }
 
 test "notes can be written with the keys" {

@@ -1,6 +1,6 @@
 import test_tabs { BrowserTab, css, open_tab }
 import ./cues { example_rows }
-import ./driving { FakeSpeaker, open_with, rename_link }
+import ./driving { FakeSpeaker, first_visit, open_with, rename_link }
 import ./score { Link }
 import ./sketches
 import ./speaker { Speaker }
@@ -69,6 +69,19 @@ test "a link that's left out is named" {
     "Slingshot is left out (link 3). This link can't be played, since Ground has no exit after beat 16.",
   ]
   expect rows_shown(tab).size == 12 and rows_shown(tab)[9] == example_rows[10]
+}
+
+test "each link from a loop with no exits is left out, for the exit that it lacks" {
+  tab = first_visit()
+  for beat in [4, 8, 16] { tab.click("Exit after beat {beat}") }
+  tab.click("Export")
+  expect rows_shown(tab).size == 8
+  expect warnings(tab) == [
+    "There's no route from Ground to Storm or Orbit.",
+    "Lift-off is left out (link 1). This link can't be played, since Ground has no exits.",
+    "Thunderclap is left out (link 2). This link can't be played, since Ground has no exit after beat 8.",
+    "Slingshot is left out (link 3). This link can't be played, since Ground has no exit after beat 16.",
+  ]
 }
 
 test "a link that's left out can be told by its number, whatever its name" {

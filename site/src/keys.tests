@@ -1,5 +1,5 @@
 import test_tabs { BrowserTab, css, open_tab, wait }
-import ./driving { FakeSpeaker, altitude, headline, is_on }
+import ./driving { FakeSpeaker, altitude, beat_count, first_visit, headline, is_on }
 import ./speaker { Speaker }
 
 with test_tabs, Speaker = FakeSpeaker {}
@@ -55,6 +55,21 @@ test "opening the help lets go of a held key" {
   tab.key_up("w")
   wait(2s)
   expect altitude(tab) == 110
+}
+
+test "the car stops if the window loses the focus with a key held, and the music plays on" {
+  tab = first_visit()
+  tab.key_down("w")
+  wait(1025ms)
+  expect altitude(tab) == 180 and beat_count(tab) == 2
+
+  // Hiding a tab takes the focus from its window.
+  tab.hide()
+  wait(2s)
+  tab.show()
+  wait(2s)
+  expect altitude(tab) == 180 and headline(tab) == "Ground is playing"
+  expect beat_count(tab) == 10 and Speaker.beats.size == 10
 }
 
 test "after a length is chosen, the keys drive and leave it alone" {

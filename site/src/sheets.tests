@@ -1,5 +1,7 @@
 import test_tabs { css, open_tab, wait }
-import ./driving { FakeSpeaker, detail, headline, open_page, wait_for_beat }
+import ./driving {
+  FakeSpeaker, detail, first_visit, headline, is_on, notes_on_grid, open_page, wait_for_beat,
+}
 import ./speaker { Speaker }
 import ./starter { starter_score }
 import ./tones { tones_of_beat }
@@ -18,6 +20,22 @@ test "a new link fills a gap, and the planner takes it" {
   tab.press_in("Elevator", "home")
   wait_for_beat(tab, 20)
   expect detail(tab) == "From the exit after beat 8, by Free fall. Ground arrives in 7 beats."
+}
+
+test "a new link has the first free number, and a run toward the band that has fewest links" {
+  tab = first_visit()
+  tab.click("Thunderclap, to Storm")
+  tab.click("Delete this link")
+  for (from, settings, run) in [
+    ("Orbit", "Link 2, ground, 2, kalimba", ["G5", "D5", "B4", "G4"]),
+    ("Ground", "Link 7, storm, 2, brass", ["G4", "B4", "D5", "G5"]),
+  ] {
+    tab.click("Add a link from {from}")
+    expect ["Name", "Leads to", "Length", "Voice"].map(field => tab.value(field)).join(", ")
+      == settings
+    expect notes_on_grid(tab) == 4
+    for i, beat in ["1", "1½", "2", "2½"] { expect is_on(tab, "{run[i]} on beat {beat}") }
+  }
 }
 
 test "a blank name is put back" {
@@ -113,6 +131,18 @@ test "a link can be heard between the bars around it" {
       + [0, 1].map(beat => tones_of_beat(score.links[1].phrase, beat, 112))
       + [0, 1, 2, 3].map(beat => tones_of_beat(score.storm.phrase, beat, 112))
   expect tab.is_visible("Listen") and tab.count(css(".playhead")) == 0
+}
+
+test "a link from a loop with no exits says so, and is heard with no bar before it" {
+  tab = first_visit()
+  for beat in [4, 8, 16] { tab.click("Exit after beat {beat}") }
+  tab.click("Lift-off, to Storm")
+  expect tab.texts(css(".trouble")) == ["This link can't be played, since Ground has no exits."]
+  tab.click("Listen")
+  wait(7s)
+  expect Speaker.beats.map(beat => beat.0)
+    == [0, 1, 2, 3].map(beat => tones_of_beat(starter_score.links[0].phrase, beat, 112))
+      + [0, 1, 2, 3].map(beat => tones_of_beat(starter_score.storm.phrase, beat, 112))
 }
 
 test "listening and playing never sound together" {

@@ -1,5 +1,5 @@
 import test_tabs { BrowserTab, css, open_tab, wait }
-import ./driving { FakeSpeaker, altitude, figure, headline, wait_for_beat }
+import ./driving { FakeSpeaker, altitude, figure, first_visit, headline, wait_for_beat }
 import ./speaker { Speaker }
 
 with test_tabs, Speaker = FakeSpeaker {}
@@ -67,6 +67,34 @@ test "a trip can be renamed, deleted and brought back" {
   tab.click("Delete The grand tour")
   tab.click("Delete Boss fight")
   expect tab.is_visible("There are no trips yet. Press Record a trip, and drive the elevator.")
+}
+
+fn record_briefly(tab: BrowserTab) {
+  tab.click("Record a trip")
+  wait(2s)
+  tab.click("Save the trip")
+}
+
+fn trip_names(tab: BrowserTab) -> List<Text> {
+  List.filled_by(
+    tab.count(css("article")),
+    i => tab.value(css("article:nth-of-type({i + 1}) input")),
+  )
+}
+
+test "a new trip goes first with the lowest free number, and its name can have 40 letters" {
+  set_time_limit(120s)
+  tab = first_visit()
+  tab.click("Trips")
+  for _ in 0..2 { record_briefly(tab) }
+  tab.click("Delete Trip 1")
+  record_briefly(tab)
+  expect trip_names(tab) == ["Trip 1", "Trip 2", "The grand tour", "Cold feet"]
+  tab.type("Name of Trip 1", "a".repeat(45))
+  tab.press("tab")
+  tab.reload()
+  tab.click("Trips")
+  expect trip_names(tab) == ["a".repeat(40), "Trip 2", "The grand tour", "Cold feet"]
 }
 
 test "replaying in the middle of a recording saves it first" {

@@ -3,13 +3,14 @@ import ./phrase { Beat, Length }
 import ./place { Place }
 import ./planner { next_place }
 import ./score { Band, Link, Loop, Score }
+import ./usage
 import ./waits
 
 const max_slug_length = 24
 
 pub data Clip { start: Place, beats: Length }
 
-// A loop's clip runs from one cut to the next. A link's is all of a link that's sometimes chosen.
+// A loop's clip runs from one cut to the next. A link's is all of a link that's used.
 pub spec fn is_clip(score: Score, clip: Clip) -> Bool {
   match clip.start {
     :in_loop(band, first) => is_cut(score.loop_of(band), first)
@@ -18,7 +19,7 @@ pub spec fn is_clip(score: Score, clip: Clip) -> Bool {
     :in_link(link, first) => first == 0
       and clip.beats == link.phrase.beats
       and score.links.has(link)
-      and waits.exit_that_takes(score, link) is not none
+      and usage.is_used(score, link)
   }
 }
 
@@ -69,16 +70,10 @@ fn link_clips(score: Score) -> List<Clip> {
         == (is_clip(score, clip) and clip.start is :in_link(seen, _) and score.links[..i].has(seen))
     }
 
-    if not is_left_out(score, i) { clips.push(clip_at(score, :in_link(link, 0))) }
+    if usage.why_unused_at(score, i) is none { clips.push(clip_at(score, :in_link(link, 0))) }
   }
 
   clips
-}
-
-// Of two links that are alike in every way, the page would only ever choose the first.
-pub fn is_left_out(score: Score, position: Int) -> Bool {
-  link = score.links[position]
-  waits.exit_that_takes(score, link) is none or score.links.find(link) != position
 }
 
 pub fn first_clip(score: Score, band: Band) -> Clip {
@@ -159,9 +154,7 @@ fn is_name_taken(score: Score, link: Link) -> Bool {
   name = plain_name(link)
   for earlier in score.links {
     if earlier == link { break }
-    if plain_name(earlier) == name and waits.exit_that_takes(score, earlier) is not none {
-      return true
-    }
+    if plain_name(earlier) == name and usage.is_used(score, earlier) { return true }
   }
 
   false
@@ -176,7 +169,7 @@ pub proof fn namesakes_differ(score: Score, one: Link, other: Link) {
 
   claim if first.file(score) returns file and second.file(score) returns another { file != another }
 
-  if one.only_exit == other.only_exit { waits.one_link_for_each_way(score, one, other) }
+  if one.only_exit == other.only_exit { usage.one_link_for_each_way(score, one, other) }
   prove plain_name(one) == plain_name(other)
 
   // Whichever comes later finds its name taken.

@@ -2,7 +2,7 @@ import ./place { Place }
 import ./planner
 import ./sketches { Sketch }
 import ./starter { starter_score }
-import ./waits
+import ./usage
 
 // Each row has a clip, its beats, and what follows it for Ground, Storm and Orbit.
 pub const example_rows: List<Text> = [
@@ -76,7 +76,7 @@ fn beats_named(score: Score, file: Str) -> List<Place> {
   link = score.links.first_where(
     one => one.from == band
       and one.to.name == words[2]
-      and waits.exit_that_takes(score, one) is not none
+      and usage.is_used(score, one)
       and (not stem.contains("--") or one.only_exit.map(exit => exit + 1) == numbers.first())
   ) else panic("a link fits the name")
   List.filled_by(link.phrase.beats, beat => Place.in_link(copy link, beat))

@@ -8,7 +8,7 @@ nav, .group { display: grid; gap: 8px; min-width: 0; }
 .part[aria-pressed="true"] { background: color-mix(in srgb, var(--band) 22%, transparent); }
 .part small { margin-left: auto; color: var(--band); font-size: 0.75rem; white-space: nowrap; }
 .name { overflow: hidden; text-overflow: ellipsis; white-space: nowrap; }
-.idle { color: var(--muted-foreground); text-decoration: line-through; }
+.unused { color: var(--muted-foreground); text-decoration: line-through; }
 .add { color: var(--muted-foreground); font-size: 0.8rem; }
 .sounding { position: absolute; right: 6px; width: 7px; height: 7px; border-radius: 50%; background: white; box-shadow: 0 0 8px 2px var(--band); }
 .follow { padding-inline: 4px; color: var(--muted-foreground); font-size: 0.85rem; font-weight: 400; }

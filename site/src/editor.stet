@@ -5,7 +5,7 @@ import ./score { Band }
 import ./selection
 import ./sheets { LinkSheet, LoopSheet }
 import ./studio
-import ./waits
+import ./usage
 
 pub view Editor() {
   <div class="editor">
@@ -45,9 +45,8 @@ view BandParts(band: Band) {
       <strong>"{band.label} loop"</strong>
     </PartButton>
     for i, link in studio.score.links.filter(link => link.from == band) key i {
-      is_idle = waits.exit_that_takes(studio.score, link) is none
       <PartButton part={:link(link.id)} label="{link.name}, to {link.to.label}">
-        <span class="name" class.idle={is_idle}>{link.name}</span>
+        <span class="name" class.unused={not usage.is_used(studio.score, link)}>{link.name}</span>
         <small class="band-{link.to.name}">"→ {link.to.label}"</small>
       </PartButton>
     }

@@ -6,5 +6,5 @@ progress { width: 140px; }
 .note { max-width: 80ch; color: var(--muted-foreground); font-size: 0.85rem; }
 
 /* A name in a score that was saved long ago may be one long word. */
-.left-out { color: var(--ground); overflow-wrap: anywhere; }
+.unused { color: var(--ground); overflow-wrap: anywhere; }
 .export :global(tbody :is(th, td)) { white-space: normal; overflow-wrap: anywhere; }

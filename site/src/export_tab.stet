@@ -3,13 +3,12 @@ import fields
 import icons { Icon }
 import unicode
 import extra/data_table
-import ./clips
 import ./cues { Cue }
 import ./exporter
 import ./report { MissingRoutes }
 import ./score { Band, Score }
-import ./sheets
 import ./studio
+import ./usage
 
 // A band's field has the clip that's next for that band.
 data Row { clip: Text, beats: Int, ground: Text, storm: Text, orbit: Text }
@@ -41,7 +40,7 @@ pub view ExportTab() {
   <div class="export">
     <Controls/>
     <MissingRoutes/>
-    for i, notice in left_out(studio.score) key i { <p class="left-out">{notice}</p> }
+    for i, notice in unused_link_notices(studio.score) key i { <p class="unused">{notice}</p> }
     <data_table.Table table={@table} label="Clips" class="in-pane"/>
     <p class="note">
       "A loop is cut at its exits, and a link is one clip. When a clip's beats are over, "
@@ -87,13 +86,12 @@ view Controls() {
 }
 
 // Links may share a name, or have a blank one, so each is given its number too.
-fn left_out(score: Score) -> List<Text> {
+fn unused_link_notices(score: Score) -> List<Text> {
   var notices = List<Text>()
   for i, link in score.links {
-    if not clips.is_left_out(score, i) { continue }
+    reason = usage.why_unused_at(score, i) else continue
     name = if unicode.trim(link.name).is_empty() { "A link with no name" } else { link.name }
-    reason = sheets.why_idle(score, link) else "It's the same as an earlier link."
-    notices.push("{name} is left out (link {i + 1}). {reason}")
+    notices.push("{name} is left out (link {i + 1}). {reason.words(link)}")
   }
 
   notices

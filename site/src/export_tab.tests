@@ -12,7 +12,7 @@ fn rows_shown(tab: BrowserTab) -> List<Text> {
   tab.texts(css(".export tbody :is(th, td)")).chunks(5).map(cells => cells.join(" "))
 }
 
-fn warnings(tab: BrowserTab) -> List<Text> { tab.texts(css(".export :is(.verdict, .left-out)")) }
+fn warnings(tab: BrowserTab) -> List<Text> { tab.texts(css(".export :is(.verdict, .unused)")) }
 
 test "the tab lists the example's clips, and keeps up with edits" {
   tab = open_tab("/")

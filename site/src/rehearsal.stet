@@ -4,6 +4,7 @@ import ./place { Place }
 import ./planner { next_place, wait_for }
 import ./ride { Ride, parts_per_beat }
 import ./score { Band, Score }
+import ./usage
 import ./waits
 
 // A trip goes on this long after the music has arrived.
@@ -23,7 +24,7 @@ pub fn worst_trip(score: Score, from: Band, to: Band) -> List<Altitude>? {
   worst = try waits.longest_wait(score, from, to)
   var music = Ride(from), altitudes = List<Altitude>()
   if worst.place is :in_link(link, _) {
-    exit = waits.exit_that_takes(score, link) else panic("the worst place can be heard")
+    exit = usage.exit_that_takes(score, link) else panic("the worst place can be heard")
     music = Ride(link.from)
     to_exit = play_until(edit music, score, link.from, :in_loop(link.from, exit))
     altitudes.grow_by(1 + to_exit, edge_of(link.from, from))

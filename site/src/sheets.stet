@@ -2,14 +2,14 @@
 import icons { Icon }
 import ./audition
 import ./edits { Part }
-import ./phrase { Beat, Phrase, Voice }
+import ./phrase { Phrase, Voice }
 import ./roll { Roll, change_phrase }
-import ./score { Band, Link, Score }
+import ./score { Band, Link }
 import ./selection
 import ./status
 import ./studio
 import ./unsaved { NameField }
-import ./waits
+import ./usage
 
 pub view LoopSheet(band: Band) {
   live written = studio.score.loop_of(band).phrase
@@ -57,8 +57,8 @@ pub view LinkSheet(link: Link) {
       </div>
     </div>
     <Roll part={:link(link.id)} written={link.phrase} playhead={selection.playhead}/>
-    if why_idle(studio.score, link) is some(reason) {
-      <p class="hint trouble" role="status">{reason}</p>
+    if usage.why_unused(studio.score, link) is some(reason) {
+      <p class="hint trouble" role="status">{reason.words(link)}</p>
     } else {
       <p class="hint">
         "This plays once on the way out of {link.from.label}, and lands on {link.to.label}'s first beat."
@@ -71,16 +71,6 @@ fn change_link(link: Link, make_change: fn(edit Link)) {
   studio.change(score => if edit edits.find_link(edit score, link.id) is some(found) {
     make_change(edit found)
   })
-}
-
-pub fn why_idle(score: Score, link: Link) -> Text? {
-  if waits.exit_that_takes(score, link) is not none { return none }
-  if score.loop_of(link.from).exits.any(exit => score.can_leave(link, exit)) {
-    return "This link is never chosen, since another way to {link.to.label} is always as soon."
-  }
-
-  place = link.only_exit.map(exit => " after beat {exit + 1}") else "s"
-  "This link can't be played, since {link.from.label} has no exit{place}."
 }
 
 view RouteFields(link: Link) {

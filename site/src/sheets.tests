@@ -52,9 +52,9 @@ test "a link that can't be played, or is never chosen, says why" {
   tab.click("Thunderclap, to Storm")
   expect tab.texts(css(".trouble"))
     == ["This link can't be played, since Ground has no exit after beat 8."]
-  expect tab.texts(css(".idle")) == ["Thunderclap"]
+  expect tab.texts(css(".unused")) == ["Thunderclap"]
   tab.type("Leaves from", "From any exit")
-  expect tab.count(css(".trouble")) == 0 and tab.texts(css(".idle")) == ["Lift-off"]
+  expect tab.count(css(".trouble")) == 0 and tab.texts(css(".unused")) == ["Lift-off"]
   tab.click("Lift-off, to Storm")
   expect tab.texts(css(".trouble"))
     == ["This link is never chosen, since another way to Storm is always as soon."]

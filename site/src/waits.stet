@@ -4,6 +4,7 @@ import ./place { Place }
 import ./planner { next_place, wait_for }
 import ./ride { Ride }
 import ./score { Band, Link, Score }
+import ./usage
 
 // The wait is longest if the elevator crosses into the new band just as this place begins.
 pub data Worst { place: Place, beats: Int }
@@ -35,13 +36,12 @@ pub fn longest_wait(score: Score, from: Band, to: Band) -> Worst? {
   worst_of(score, places_bound_for(score, from), to)
 }
 
-// Any beat of a loop can be heard, and any beat of a link that the planner sometimes chooses.
+// Any beat of a loop can be heard, and any beat of a link that's used.
 spec fn can_be_heard(score: Score, place: Place) -> Bool {
   match place {
     :in_loop(band, beat) => beat < score.loop_of(band).phrase.beats
-    :in_link(link, beat) => beat < link.phrase.beats
-      and score.links.has(link)
-      and exit_that_takes(score, link) is not none
+    :in_link(link, beat) =>
+      beat < link.phrase.beats and score.links.has(link) and usage.is_used(score, link)
   }
 }
 
@@ -49,6 +49,12 @@ spec fn can_be_heard(score: Score, place: Place) -> Bool {
 pub proof fn nothing_else_is_heard(score: Score, place: Place, target: Band) {
   claim can_be_heard(score, Ride(target).place)
   claim if can_be_heard(score, place) { can_be_heard(score, next_place(score, place, target)) }
+
+  // A link that's about to begin is used, since this very exit takes it.
+  if place is :in_loop(_, exit) and next_place(score, place, target) is :in_link(link, _) {
+    prove next_place(score, :in_loop(link.from, exit), target) == :in_link(link, 0)
+    prove usage.is_used(score, link)
+  }
 }
 
 fn places_bound_for(score: Score, band: Band) -> List<Place> {
@@ -67,9 +73,7 @@ fn places_bound_for(score: Score, band: Band) -> List<Place> {
             or place is :in_link(heard, _) and score.links[..i].has(heard)))
     }
 
-    if link.to == band and exit_that_takes(score, link) is not none {
-      places.append(beats_of_link(link))
-    }
+    if link.to == band and usage.is_used(score, link) { places.append(beats_of_link(link)) }
   }
 
   places
@@ -111,51 +115,6 @@ fn worst_of(score: Score, places: [Place], to: Band) -> Worst? {
   }
 
   worst
-}
-
-// The first exit at which the planner chooses this link. It's none if the link has no exit, or if
-// another way is always as soon.
-pub fn exit_that_takes(score: Score, link: Link) -> Beat? {
-  claim (result is not none) == any exit in 0..score.loop_of(link.from).phrase.beats {
-    any target: Band {
-      next_place(score, :in_loop(link.from, exit), target) == :in_link(link, 0)
-    }
-  }
-
-  claim if result is some(exit) {
-    exit < score.loop_of(link.from).phrase.beats
-      and next_place(score, :in_loop(link.from, exit), link.to) == :in_link(link, 0)
-  } by {
-    if result is some(exit) {
-      prove every target: Band {
-        if next_place(score, :in_loop(link.from, exit), target) == :in_link(link, 0) {
-          next_place(score, :in_loop(link.from, exit), link.to) == :in_link(link, 0)
-        }
-      } by {
-        planner.is_chosen_for_its_own_band(score, exit, link, target)
-      }
-    }
-  }
-
-  leaving = Place.in_link(link, 0)
-  for exit in 0..score.loop_of(link.from).phrase.beats {
-    place = Place.in_loop(link.from, exit)
-    if Band.all.any(target => next_place(score, place, target) == leaving) { return exit }
-  }
-
-  none
-}
-
-// Of the links that leave from the same place for the same band, only one is ever chosen.
-pub proof fn one_link_for_each_way(score: Score, one: Link, other: Link) {
-  require exit_that_takes(score, one) is not none and exit_that_takes(score, other) is not none
-  require one.from == other.from and one.to == other.to and one.only_exit == other.only_exit
-  claim one == other
-
-  if exit_that_takes(score, one) is some(here) and exit_that_takes(score, other) is some(there) {
-    planner.goes_before_its_rival(score, here, one, other)
-    planner.goes_before_its_rival(score, there, other, one)
-  }
 }
 
 // The wait from each beat of a loop. It's empty if there's no route.

@@ -1,5 +1,6 @@
 import ./sketches { silent_link }
 import ./starter { starter_score }
+import ./usage
 
 expect waits_by_beat(starter_score, :ground, :storm)
   == [8, 7, 6, 5, 6, 5, 4, 3, 12, 11, 10, 9, 8, 7, 6, 5]
@@ -18,7 +19,7 @@ test "the longest wait can come as a link sets off the wrong way" {
 test "a link that's never chosen doesn't lengthen the wait" {
   slow = silent_link(:storm, :orbit, 16)
   score = Score { ..starter_score, links: starter_score.links + [slow] }
-  expect exit_that_takes(score, slow) is none
+  expect not usage.is_used(score, slow)
   expect longest_wait(score, :orbit, :ground)?.beats == 28
 }
 

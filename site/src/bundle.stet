@@ -1,19 +1,20 @@
 // Turns the clips' sound into the files of a ZIP. They share one scale, so none can be written
 // until all have been heard.
+import ./stereo { Stereo }
 import ./wav
 import ./zip_file { ZipWriter }
 
 // This is about half of what a file can hold, which leaves room for clips to overlap.
-const loudest_sample = 16_000.0
+const clips_peak = 16_000.0
 
-pub data Recording { file: Text, left: List<F32>, right: List<F32>, sample_rate: u32 }
+pub data Recording { file: Text, sound: Stereo }
 
 pub type Bundle { pub zip: ZipWriter, waiting: List<Recording> = [], peak: F64 = 0.0 }
 
 pub fn Bundle.new(local_time: Moment) -> Bundle { Bundle { zip: ZipWriter(local_time) } }
 
 pub fn Bundle.hear(edit self, take clip: Recording) {
-  @peak = max(@peak, max(wav.peak(clip.left), wav.peak(clip.right)))
+  @peak = max(@peak, clip.sound.peak())
   @waiting.push(clip)
 }
 
@@ -23,14 +24,13 @@ pub fn Bundle.write_clip(edit self) -> List<u8> {
   require @peak > 0.0
 
   clip = @waiting.remove(0)
-  gain = loudest_sample / @peak
-  @zip.add(clip.file, wav.encode_scaled(clip.left, clip.right, clip.sample_rate, gain))
+  @zip.add(clip.file, wav.encode(clip.sound, clips_peak / @peak))
 }
 
 test "the loudest sample sets the scale for all, whichever clip, channel and sign it has" {
   var bundle = Bundle(Clock.now())
   for (left, right) in [(F32(0.5), F32(0.25)), (1.0, -2.0), (0.125, 0.0)] {
-    bundle.hear(Recording { file: "a.wav", left: [left], right: [right], sample_rate: 44_100 })
+    bundle.hear(Recording { file: "a.wav", sound: Stereo { left: [left], right: [right] } })
   }
 
   for expected in [[4000, 2000], [8000, -16_000], [1000, 0]] {

@@ -81,8 +81,8 @@ fn pack(score: Score) -> File {
 // A clip is rendered from its own moment in its loop, so a held chord is in phase across a cut.
 fn record(score: Score, clip: Clip) -> Recording {
   places = List.filled_by(clip.beats, gone => clip.place_after(gone))
-  mixdown.Stereo { left, right } = await mixdown.render(score, places, first: clip.start.beat())
-  Recording { file: clip.file(score), left, right, sample_rate: mixdown.sample_rate }
+  sound = await mixdown.render(score, places, first: clip.start.beat())
+  Recording { file: clip.file(score), sound }
 }
 
 fn text_files(score: Score) -> List<(Text, Text)> {

@@ -1,39 +1,17 @@
-// Renders a trip's music or a clip for a file, much faster than it would play.
+// Renders music for a file, much faster than it would play.
 import browser
-import widgets/toasts
-import ./journey
-import ./library
 import ./place { Place }
 import ./ride
 import ./score { Score }
-import ./studio
+import ./stereo { Stereo, sample_rate }
 import ./synth { Synth }
 import ./tones
-import ./wav
-
-pub const sample_rate = 44_100
 
 // A browser slows down when thousands of notes are waiting, so a few beats are rendered at a time.
 const beats_per_piece = 12
 
 // This is long enough for the last bell and its echo to die away.
 const tail_samples = 4 * sample_rate
-
-pub data Stereo { left: List<F32>, right: List<F32> }
-
-pub action download(id: Int) {
-  skip if running for id
-
-  saved = library.trips.first_where(one => one.id == id) else return
-  score = studio.score
-  sound = await render(score, journey.places_played(score, saved.altitudes)) catch _ {
-    toasts.show("This browser couldn't render the sound.", kind: :error)
-    return
-  }
-
-  bytes = wav.encode(sound.left, sound.right, sample_rate)
-  Files.download(Files.from_bytes("{saved.name}.wav", "audio/wav", bytes))
-}
 
 // The places are a performance's beats from `first` on, and the sound begins with them. A kick's
 // phase depends on where it falls in its piece, so the pieces are counted from the performance's

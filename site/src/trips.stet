@@ -3,11 +3,11 @@ import icons { Icon }
 import ./chart { CancelMarks, Chart, ElevatorLine, Legend, MusicLine }
 import ./journey
 import ./library
-import ./mixdown
 import ./player
 import ./ride
 import ./studio
 import ./trip { Outcome, Trip }
+import ./trip_sound
 import ./unsaved { NameField }
 
 pub view Trips() {
@@ -52,8 +52,8 @@ view TripCard(saved: Trip) {
       <button
         class="small"
         aria-label="Download {saved.name} as sound"
-        aria-busy={mixdown.download.running_for(saved.id)}
-        on.click={mixdown.download(saved.id)}
+        aria-busy={trip_sound.download.running_for(saved.id)}
+        on.click={trip_sound.download(saved.id)}
       >
         <Icon name={icons.download}/>
         "WAV"

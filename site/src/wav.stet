@@ -1,18 +1,14 @@
 // Writes stereo sound as a 16-bit WAV file.
+import ./stereo { Stereo, sample_rate }
+
 const header_size = 44
 const bytes_per_frame = 4
 
-// The sound is scaled so that its loudest sample is a little under the most that a file can hold.
-const loudest_sample = 30_000.0
+// Each sample is multiplied by `gain`, and a file can hold up to 32,767.
+pub fn encode(sound: Stereo, gain: F64) -> List<u8> {
+  require sound.left.size == sound.right.size
 
-pub fn encode(left: [F32], right: [F32], sample_rate: u32) -> List<u8> {
-  encode_scaled(left, right, sample_rate, loudest_sample / max(max(peak(left), peak(right)), 0.001))
-}
-
-pub fn encode_scaled(left: [F32], right: [F32], sample_rate: u32, gain: F64) -> List<u8> {
-  require left.size == right.size
-
-  size = u32(left.size * bytes_per_frame)
+  size = u32(sound.left.size * bytes_per_frame)
   var file = List<u8>()
   file.extend("RIFF")
   file.put_le32(header_size - 8 + size)
@@ -27,18 +23,12 @@ pub fn encode_scaled(left: [F32], right: [F32], sample_rate: u32, gain: F64) -> 
   file.extend("data")
   file.put_le32(size)
 
-  for i in 0..left.size {
-    file.put_le16(sample_bits(left[i], gain))
-    file.put_le16(sample_bits(right[i], gain))
+  for i in 0..sound.left.size {
+    file.put_le16(sample_bits(sound.left[i], gain))
+    file.put_le16(sample_bits(sound.right[i], gain))
   }
 
   file
-}
-
-pub fn peak(samples: [F32]) -> F64 {
-  var loudest = 0.0
-  for sample in samples { loudest = max(loudest, F64(sample).abs()) }
-  loudest
 }
 
 fn sample_bits(sample: F32, gain: F64) -> u16 {
@@ -46,7 +36,7 @@ fn sample_bits(sample: F32, gain: F64) -> u16 {
 }
 
 test "a file has its header, and then the two channels in turn" {
-  file = encode([0.5, 0.0], [-0.25, 0.1], 44_100)
+  file = encode(Stereo { left: [0.5, 0.0], right: [-0.25, 0.1] }, 60_000.0)
   expect file.size == 52 and file.starts_with("RIFF") and file.le32(4) == 44 and file.le32(40) == 8
   expect [44, 46, 48, 50].map(at => file.le16(at) else 1) == [30_000, 50_536, 0, 6000]
 }

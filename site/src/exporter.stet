@@ -81,7 +81,7 @@ fn pack(score: Score) -> File {
 // A clip is rendered from its own moment in its loop, so a held chord is in phase across a cut.
 fn record(score: Score, clip: Clip) -> Recording {
   places = List.filled_by(clip.beats, gone => clip.place_after(gone))
-  sound = await mixdown.render(score, places, first: clip.start.beat())
+  sound = await mixdown.render(score, places, first_beat: clip.start.beat())
   Recording { file: clip.file(score), sound }
 }
 

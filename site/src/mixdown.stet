@@ -13,35 +13,47 @@ const beats_per_piece = 12
 // This is long enough for the last bell and its echo to die away.
 const tail_samples = 4 * sample_rate
 
-// The places are a performance's beats from `first` on, and the sound begins with them. A kick's
-// phase depends on where it falls in its piece, so the pieces are counted from the performance's
-// start. Then a beat sounds the same whichever others are rendered with it.
-pub fn render(score: Score, places: [Place], first: Int = 0) -> Stereo {
+// These are beats of the performance. A piece's sound begins at `start`. It's silent until `from`,
+// and plays up to `to`.
+data Piece { start: Int, from: Int, to: Int }
+
+// The places are a performance's beats from `first_beat` on, and the sound begins with them.
+pub fn render(score: Score, places: [Place], first_beat: Int = 0) -> Stereo {
   size = samples_in(score, places.size) + tail_samples
   var left = List.filled(size, F32(0.0)), right = List.filled(size, F32(0.0))
-  var done = 0
-  while done < places.size {
-    rests = (first + done) % beats_per_piece
-    start = samples_in(score, first + done - rests)
-    end = min(done + beats_per_piece - rests, places.size)
-    piece = await render_piece(score, places[done..end], start, rests)
-    mix_in(edit left, piece.get_channel_data(0).list(), start - samples_in(score, first))
-    mix_in(edit right, piece.get_channel_data(1).list(), start - samples_in(score, first))
-    done = end
+  for piece in pieces_between(first_beat, first_beat + places.size) {
+    played = places[piece.from - first_beat..piece.to - first_beat]
+    sound = await render_piece(score, piece, played)
+    offset = samples_in(score, piece.start) - samples_in(score, first_beat)
+    mix_in(edit left, sound.get_channel_data(0).list(), offset)
+    mix_in(edit right, sound.get_channel_data(1).list(), offset)
   }
 
   Stereo { left, right }
 }
 
-// The piece begins at sample `start` of the performance, with `rests` silent beats.
-fn render_piece(score: Score, places: [Place], start: Int, rests: Int) -> AudioBuffer {
-  size = samples_in(score, rests + places.size) + tail_samples
+// A kick's phase depends on where it falls in its piece, so the pieces are counted from the
+// performance's start. Then a beat sounds the same whichever others are rendered with it.
+fn pieces_between(from: Int, to: Int) -> List<Piece> {
+  first_start = from - from % beats_per_piece
+  var pieces = List<Piece>()
+  for start in first_start..to by beats_per_piece {
+    pieces.push(Piece { start, from: max(from, start), to: min(to, start + beats_per_piece) })
+  }
+
+  pieces
+}
+
+fn render_piece(score: Score, piece: Piece, played: [Place]) -> AudioBuffer {
+  size = samples_in(score, piece.to - piece.start) + tail_samples
   context = OfflineAudioContext(2, size, sample_rate)
-  synth = Synth(context, context.destination, origin: F64(start) / F64(sample_rate))
-  for i, place in places {
+  origin = F64(samples_in(score, piece.start)) / F64(sample_rate)
+  synth = Synth(context, context.destination, origin: origin)
+  silent_beats = piece.from - piece.start
+  for i, place in played {
     await give_way()
     beat = tones.tones_of_beat(place.phrase(score), place.beat(), score.tempo)
-    synth.play(beat, F64(rests + i) * ride.beat_seconds(score.tempo))
+    synth.play(beat, F64(silent_beats + i) * ride.beat_seconds(score.tempo))
   }
 
   await context.start_rendering()
@@ -57,9 +69,9 @@ fn give_way() {
   channel.port1.close()
 }
 
-// A piece's rests come before the mix, and rounding can leave its last sample past the end.
-fn mix_in(edit mix: List<F32>, piece: [F32], start: Int) {
-  for i in max(start, 0)..min(start + piece.size, mix.size) { mix[i] += piece[i - start] }
+// A piece's silent beats come before the mix, and rounding can leave its last sample past the end.
+fn mix_in(edit mix: List<F32>, samples: [F32], offset: Int) {
+  for i in max(offset, 0)..min(offset + samples.size, mix.size) { mix[i] += samples[i - offset] }
 }
 
 fn samples_in(score: Score, beats: Int) -> Int { beats * 60 * sample_rate / score.tempo }

@@ -3,6 +3,13 @@ import ./listening { download_trip, excerpt, strength }
 import ./phrase { Note }
 import ./sketches { silent_link, silent_loop, steady_score }
 
+test "pieces begin every twelve beats, wherever the beats to render do" {
+  expect pieces_between(0, 12) == [Piece { start: 0, from: 0, to: 12 }]
+  expect pieces_between(14, 15) == [Piece { start: 12, from: 14, to: 15 }]
+  expect pieces_between(8, 16)
+    == [Piece { start: 0, from: 8, to: 12 }, Piece { start: 12, from: 12, to: 16 }]
+}
+
 // How much of a pitch there is, for a tenth of a second from the start of a beat.
 fn strength_on_beat(file: [u8], channel: Int, beat: Int, hertz: F64) -> F64 {
   strength(excerpt(file, F64(beat) * 0.5, 0.1, channel: channel), hertz)

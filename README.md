@@ -142,7 +142,7 @@ A score is replaced only if it's the example, or if you've said yes to losing th
 proved of the step that replaces a score (`studio.replace`, by a claim in app.stet). It's only tested
 that opening a file, "Start a blank score" and "Restore the example" all take that step, that it
 overwrites no other score, that only the right buttons count as a yes, and that two scores are rightly
-found to be the same (replacing.tests, edits.tests).
+found to be the same (replacing.tests, sameness.tests).
 
 After any edit, Undo's history still has every score that was replaced, and the latest edits in order.
 Undo and Redo each move one step through that history, and lose none of it (history.stet). It's only
@@ -180,7 +180,7 @@ is only tested:
 - that a double click or tap on whatever closes acts once (double_clicks.tests). No test can press an
   option in the browser's own menus, such as Length, so those are tried only by a press beside them;
 - that the keys drive from any closed menu, and leave its choice alone (keys.tests);
-- that the names in an opened file keep the editor's rules (edits.tests);
+- that the names in an opened file keep the editor's rules (tidying.tests);
 - editing, undo and files, and that a reload or a second tab loses no work unasked (saving.tests).
 
 The live sound is tested on the built page in Chromium, with a simulated clock and a device that

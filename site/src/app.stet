@@ -2,13 +2,13 @@ import widgets/toasts
 import widgets/tooltips
 import ./conductor { Conductor }
 import ./double_clicks
-import ./edits
 import ./files { ReplaceQuestion }
 import ./keys
 import ./library
 import ./masthead { Masthead }
 import ./performance { Performance }
 import ./player
+import ./sameness
 import ./shaft { Shaft }
 import ./speaker { BrowserSpeaker, Speaker }
 import ./starter { starter_score }
@@ -21,7 +21,7 @@ claim never uses Performance.new except [player.performance]
 
 // A score is replaced only if it's the example, or if the answer about that very score was yes.
 claim before studio.replace(lost, _) {
-  edits.is_same(lost, starter_score) or files.agrees_to_lose(lost) returned true
+  sameness.is_same(lost, starter_score) or files.agrees_to_lose(lost) returned true
 }
 
 with Speaker = BrowserSpeaker {}

@@ -3,10 +3,11 @@ import browser
 import json
 import widgets/dialog
 import widgets/toasts
-import ./edits
+import ./sameness
 import ./score { Score }
 import ./starter { starter_score }
 import ./studio
+import ./tidying
 
 pub const score_file_name = "space-elevator-score.json"
 
@@ -34,7 +35,7 @@ pub action open_score(file: File) {
   }
 
   name = Files.name(file)
-  replace_score(edits.tidied(opened), "the one in {name}", "Opened {name}.")
+  replace_score(tidying.tidied(opened), "the one in {name}", "Opened {name}.")
 }
 
 // `successor` names the next score in the question.
@@ -42,8 +43,8 @@ pub action replace_score(next: Score, successor: Text, notice: Text) {
   queue if running
 
   present = copy studio.score
-  if edits.is_same(present, next) { return toasts.show(notice) }
-  if edits.is_same(present, starter_score) or await agrees_to_lose(present, successor) {
+  if sameness.is_same(present, next) { return toasts.show(notice) }
+  if sameness.is_same(present, starter_score) or await agrees_to_lose(present, successor) {
     if studio.replace(present, next) { toasts.show("{notice} Undo brings back the last score.") }
   }
 }

@@ -44,6 +44,12 @@ pub fn Score.loop_of(self, band: Band) -> edit Loop {
   }
 }
 
+// That's each loop's phrase, and each link's.
+pub fn Score.change_every_phrase(edit self, make_change: fn(edit Phrase)) {
+  for band in Band.all { make_change(edit @loop_of(band).phrase) }
+  for edit link in @links { make_change(edit link.phrase) }
+}
+
 pub fn Loop.has_exit(self, beat: Int) -> Bool {
   beat < @phrase.beats and @exits.any(exit => exit == beat)
 }

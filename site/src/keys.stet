@@ -49,8 +49,8 @@ fn run(wanted: Action) {
     :play => player.play_or_pause()
     :record => player.record_or_stop()
     :call(band) => player.call_to(band)
-    :undo => studio.step_back()
-    :redo => studio.step_forward()
+    :undo => studio.undo()
+    :redo => studio.redo()
     :help => @shows_help = true
   }
 }

@@ -24,13 +24,6 @@ fn name_of(note: Note) -> Text {
   "{label_of(note.sound)} on beat {note.step / steps_per_beat + 1}{half}"
 }
 
-pub fn change_phrase(part: Part, make_change: fn(edit Phrase), gesture: Text? = none) {
-  studio.change(
-    score => if edit edits.find_phrase(edit score, part) is some(found) { make_change(edit found) },
-    gesture: gesture,
-  )
-}
-
 // `playhead` is the beat that's sounding, if it's in this phrase.
 pub view Roll(part: Part, written: Phrase, playhead: Int?) {
   <div class="scroller">
@@ -87,7 +80,7 @@ view ChordLane(part: Part, written: Phrase) {
         aria-label="Chord in bar {bar + 1}"
         style.--span={min(beats_per_bar, written.beats - bar * beats_per_bar) * steps_per_beat}
         value={written.chords[bar]}
-        on.change={change_phrase(part, it => it.chords[bar] = value)}
+        on.change={studio.change_phrase(part, it => it.chords[bar] = value)}
       >
         for chord in Chord.all { <option value={chord.name}>{chord.label}</option> }
       </select>
@@ -117,7 +110,7 @@ view Notes(part: Part, written: Phrase) {
 
   fn paint(note: Note, is_on: Bool) {
     if @notes.has(note) == is_on { return }
-    change_phrase(part, it => it.set_note(note, is_on), gesture: "stroke")
+    studio.change_phrase(part, it => it.set_note(note, is_on), gesture: "stroke")
     if is_on and not player.is_playing {
       chord = written.chord_at(note.step / steps_per_beat)
       Speaker.play_now([

@@ -3,7 +3,7 @@ import icons { Icon }
 import ./audition
 import ./edits { Part }
 import ./phrase { Phrase, Voice }
-import ./roll { Roll, change_phrase }
+import ./roll { Roll }
 import ./score { Band, Link }
 import ./selection
 import ./status
@@ -40,7 +40,7 @@ pub view LinkSheet(link: Link) {
         aria-label="Name"
         maxlength={score.max_name_length}
         name={link.name}
-        on.rename={change_link(link, it => it.name = copy value)}
+        on.rename={studio.change_link(link.id, it => it.name = copy value)}
       />
       <RouteFields link={link}/>
       <PhraseFields part={:link(link.id)} written={link.phrase}/>
@@ -67,12 +67,6 @@ pub view LinkSheet(link: Link) {
   </section>
 }
 
-fn change_link(link: Link, make_change: fn(edit Link)) {
-  studio.change(score => if edit edits.find_link(edit score, link.id) is some(found) {
-    make_change(edit found)
-  })
-}
-
 view RouteFields(link: Link) {
   // The link's own exit is listed even if it has been unmarked.
   live exits = List
@@ -82,12 +76,16 @@ view RouteFields(link: Link) {
   <select
     aria-label="Leaves from"
     value={link.only_exit}
-    on.change={change_link(link, it => it.only_exit = value)}
+    on.change={studio.change_link(link.id, it => it.only_exit = value)}
   >
     <option value="">"From any exit"</option>
     for exit in @exits { <option value={exit}>"After beat {exit + 1} only"</option> }
   </select>
-  <select aria-label="Leads to" value={link.to} on.change={change_link(link, it => it.to = value)}>
+  <select
+    aria-label="Leads to"
+    value={link.to}
+    on.change={studio.change_link(link.id, it => it.to = value)}
+  >
     for band in Band.all.filter(band => band != link.from) {
       <option value={band.name}>"To {band.label}"</option>
     }
@@ -98,14 +96,14 @@ view PhraseFields(part: Part, written: Phrase) {
   <select
     aria-label="Length"
     value={written.beats}
-    on.change={change_phrase(part, it => it.beats = value)}
+    on.change={studio.change_phrase(part, it => it.beats = value)}
   >
     for beats in 1..=phrase.max_beats { <option value={beats}>{status.beats(beats)}</option> }
   </select>
   <select
     aria-label="Voice"
     value={written.voice}
-    on.change={change_phrase(part, it => it.voice = value)}
+    on.change={studio.change_phrase(part, it => it.voice = value)}
   >
     for voice in Voice.all { <option value={voice.name}>{voice.label}</option> }
   </select>

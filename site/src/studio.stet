@@ -1,8 +1,10 @@
 // The score that's being written, which is saved at every change.
 import storage
 import widgets/toasts
+import ./edits { Part }
 import ./history { History }
-import ./score { Score }
+import ./phrase { Phrase }
+import ./score { Link, Score }
 import ./starter { starter_score }
 
 const edits_kept = 200
@@ -20,33 +22,43 @@ pub live can_undo = @history.can_undo()
 pub live can_redo = @history.can_redo()
 
 // Returns true if the score was changed.
-pub fn change(
-  make_change: fn(edit Score),
-  gesture: Text? = none,
-  is_replacement: Bool = false,
-) -> ignorable Bool {
+pub fn change(make_change: fn(edit Score), gesture: Text? = none) -> ignorable Bool {
   before = copy @score
   var changed = copy before
   make_change(edit changed)
   if changed == before or not save(changed) { return false }
-  if gesture is none or gesture != @open_gesture { @history.record(before, is_replacement) }
+  if gesture is none or gesture != @open_gesture { @history.record(before, is_replacement: false) }
   @open_gesture = gesture
   true
 }
 
+pub fn change_phrase(part: Part, make_change: fn(edit Phrase), gesture: Text? = none) {
+  change(
+    score => if edit edits.find_phrase(edit score, part) is some(found) { make_change(edit found) },
+    gesture: gesture,
+  )
+}
+
+pub fn change_link(id: Int, make_change: fn(edit Link)) {
+  change(score => if edit edits.find_link(edit score, id) is some(found) { make_change(edit found) })
+}
+
 // Returns true if the score was still `lost`, and has been replaced.
 pub fn replace(lost: Score, next: Score) -> Bool {
-  change(score => if score == lost { score = next }, is_replacement: true)
+  if @score != lost or next == lost or not save(next) { return false }
+  @history.record(lost, is_replacement: true)
+  end_gesture()
+  true
 }
 
 pub fn end_gesture() { @open_gesture = none }
 
-pub fn step_back() {
+pub fn undo() {
   var earlier = copy @score
   if @history.undo(edit earlier) { restore(earlier) }
 }
 
-pub fn step_forward() {
+pub fn redo() {
   var later = copy @score
   if @history.redo(edit later) { restore(later) }
 }

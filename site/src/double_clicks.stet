@@ -9,24 +9,71 @@ const longest_gap = 500ms
 const mouse_reach = 10.0
 const finger_reach = 40.0
 
-// The browser draws a <select>'s menu, and tells the page nothing of the presses in it.
-type Cover = drawn(Element) | select_menu
+data Point { x: F64, y: F64 }
 
-data Press { cover: Cover, place: (F64, F64)? }
+// A cover is a dialog, a menu or a toast that the page draws. A <select>'s menu is drawn by the
+// browser, which tells the page nothing of the presses in it, so it has states of its own.
+type State =
+  | idle                           // No press can have just closed anything.
+  | cover_pressed(Element, Point)  // This press has closed the cover, if that's now gone.
+  | select_open                    // A press may close it at any moment, unseen and anywhere.
+  | select_pressed(Point)          // That press is taken to have been here.
 
-// This is the latest press, if it was just now, and there was something for it to close.
-var latest: Press? = none
+type Happening =
+  | press(cover: Element?, at: Point)
+  | stray_press(Point)
+  | pointer_move(Point)
+  | key_up
+  | select_seen_open
+  | gap_over
+
+var state = State.idle
+
+// Whether the latest press was stray, in which case the events that follow from it are dropped.
 var is_ignoring = false
+
+fn State.after(self, happening: Happening) -> State {
+  match (self, happening) {
+    (_, :press(some(cover), at)) => :cover_pressed(cover, at)
+    (_, :press(none, _)) | (_, :gap_over) => :idle
+    (_, :select_seen_open) => :select_open
+
+    // A third press is measured from the second.
+    (:cover_pressed(cover, _), :stray_press(at)) => :cover_pressed(cover, at)
+    (:select_open | :select_pressed(_), :stray_press(at)) => :select_pressed(at)
+
+    // A press in a select's menu was wherever the pointer is first seen afterward.
+    (:select_open, :pointer_move(at)) => :select_pressed(at)
+
+    // A key that closes a select's menu comes up on the page, and shows that no press did.
+    (:select_open | :select_pressed(_), :key_up) => :idle
+    else => self
+  }
+}
+
+fn State.is_stray(self, press: Point, reach: F64) -> Bool {
+  match self {
+    :idle => false
+    :cover_pressed(cover, first) => not cover.is_connected and distance(first, press) <= reach
+    :select_open => true
+    :select_pressed(first) => distance(first, press) <= reach
+  }
+}
+
+fn distance(one: Point, other: Point) -> F64 {
+  max((one.x - other.x).abs(), (one.y - other.y).abs())
+}
+
+// Nothing else changes the state.
+fn hear(happening: Happening) { @state = @state.after(happening) }
 
 // These listeners hear each event before anything on the page does.
 pub fn ignore_stray_presses() {
   window.on_pointerdown(event => begin_press(event), capture: true)
-  window.on_pointermove(event => find_place(event), capture: true)
-  window.on_pointerup(_ => forget_soon(), capture: true)
+  window.on_pointermove(event => hear(:pointer_move(point_of(event))), capture: true)
+  window.on_pointerup(_ => time_the_gap(), capture: true)
+  window.on_keyup(_ => hear(:key_up), capture: true)
   window.on_mousedown(event => drop_if_ignoring(event), capture: true)
-
-  // A key that closes a select's menu comes up on the page, and shows that no press did.
-  window.on_keyup(_ => if @latest?.cover is some(:select_menu) { @latest = none }, capture: true)
 
   // A click that a key or the page itself makes has no count.
   window.on_click(event => if event.detail > 0 { drop_if_ignoring(event) }, capture: true)
@@ -40,39 +87,28 @@ pub fn ignore_stray_presses() {
 }
 
 fn begin_press(event: browser.PointerEvent) {
-  @is_ignoring = @latest is some(first) and is_stray(first, event)
-  cover = if @is_ignoring { @latest?.cover } else { drawn_cover(event) }
-  @latest = cover.map(it => Press { cover: it, place: place_of(event) })
-  forget_soon()
+  at = point_of(event)
+  reach = if event.pointer_type == "mouse" { mouse_reach } else { finger_reach }
+  @is_ignoring = @state.is_stray(at, reach)
+  hear(if @is_ignoring { :stray_press(at) } else { :press(cover_for(event), at) })
+  time_the_gap()
   if @is_ignoring { event.stop_propagation() }
 }
 
 // If the first click keeps the page busy, the second is heard late, but before this timer is.
-action forget_soon() {
+action time_the_gap() {
   restart if running
 
   await sleep(longest_gap)
-  @latest = none
+  hear(:gap_over)
 }
 
-// A press in a select's menu was wherever the pointer is first seen afterward.
-fn find_place(event: browser.PointerEvent) {
-  if edit @latest is some(press) and press.place is none { press.place = place_of(event) }
+// A press anywhere may close a dialog or a menu, but only one on a toast closes that.
+fn cover_for(event: browser.PointerEvent) -> Element? {
+  event.target_element?.closest(".toast") else document.query_selector("dialog, [role=menu]")
 }
 
-fn is_stray(first: Press, event: browser.PointerEvent) -> Bool {
-  if first.cover is :drawn(element) and element.is_connected { return false }
-  (x, y) = first.place else place_of(event)
-  reach = if event.pointer_type == "mouse" { mouse_reach } else { finger_reach }
-  max((event.client_x - x).abs(), (event.client_y - y).abs()) <= reach
-}
-
-fn drawn_cover(event: browser.PointerEvent) -> Cover? {
-  toast = event.target_element?.closest(".toast")
-  :drawn(toast else try document.query_selector("dialog, [role=menu]"))
-}
-
-fn place_of(event: browser.PointerEvent) -> (F64, F64) { (event.client_x, event.client_y) }
+fn point_of(event: browser.PointerEvent) -> Point { Point { x: event.client_x, y: event.client_y } }
 
 fn drop_if_ignoring(event: Event) {
   if not @is_ignoring { return }
@@ -87,8 +123,8 @@ task watch_select_menus {
     loop {
       _ = await Window.next_frame()
       if not is_select_open() { break }
-      @latest = Press { cover: :select_menu, place: none }
-      forget_soon()
+      hear(:select_seen_open)
+      time_the_gap()
     }
   }
 }

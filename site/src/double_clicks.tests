@@ -141,3 +141,17 @@ test "a click straight after a key has closed a menu is a separate one" {
   press_at(tab, cell, :mouse)
   expect is_on(tab, "A5 on beat 2")
 }
+
+// No page test can press an option in a select's menu, so this one says what the page would hear.
+test "after a select's menu, a press is stray only where the pointer is first seen" {
+  (first, edge, beyond) =
+    (Point { x: 5.0, y: 5.0 }, Point { x: 15.0, y: 15.0 }, Point { x: 16.0, y: 5.0 })
+  open = State.idle.after(:select_seen_open)
+  expect open.is_stray(beyond, mouse_reach)
+  seen = open.after(:pointer_move(first)).after(:pointer_move(beyond))
+  expect seen.is_stray(edge, mouse_reach) and not seen.is_stray(beyond, mouse_reach)
+  expect seen.after(:stray_press(edge)).is_stray(beyond, mouse_reach)
+  for ending in [Happening.key_up, :gap_over, :press(none, beyond)] {
+    expect open.after(ending) is :idle and seen.after(ending) is :idle
+  }
+}

@@ -17,16 +17,17 @@
 
 /* The page is always at night, and the look's gray surfaces are turned to navy to match. */
 :root:has(.dark), .dark {
-  --background: #0a0c1c;
-  --card: #12162c;
+  --background: var(--ink);
+  --card: var(--panel);
   --popover: #1a1f3b;
   --muted: #1a1f3b;
   --secondary: #222849;
   --accent: #2b325a;
-  --border: #272d4d;
+  --border: var(--line);
 }
 
-/* The page's height changes as the music starts, and a scrollbar that came or went would move it. */
+/* The page's height changes with the tab, and with the loop or link on show. A scrollbar that came
+   or went would move the buttons at the right. */
 html { scrollbar-gutter: stable; }
 body { background: var(--ink); }
 select, input:not([type]) { background-color: var(--panel); }

@@ -2,13 +2,13 @@
 import icons { Icon }
 import ./audition
 import ./edits { Part }
+import ./name_field { NameField }
 import ./phrase { Phrase, Voice }
 import ./roll { Roll }
 import ./score { Band, Link }
 import ./selection
 import ./status
 import ./studio
-import ./unsaved { NameField }
 import ./usage
 
 pub view LoopSheet(band: Band) {

@@ -40,7 +40,9 @@ pub fn change_phrase(part: Part, make_change: fn(edit Phrase), gesture: Text? = 
 }
 
 pub fn change_link(id: Int, make_change: fn(edit Link)) {
-  change(score => if edit edits.find_link(edit score, id) is some(found) { make_change(edit found) })
+  change(score => if edit edits.find_link(edit score, id) is some(found) {
+    make_change(edit found)
+  })
 }
 
 // Returns true if the score was still `lost`, and has been replaced.

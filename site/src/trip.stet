@@ -9,6 +9,9 @@ import ./stretches { Stretch, stretches_of }
 
 pub const max_ticks = 2 * 60_000 / ride.tick_ms
 
+// This is in UTF-16 code units, as the field for the name counts.
+pub const max_name_length = 40
+
 // There's an altitude for each tick.
 pub type Altitudes = List<Altitude> where 2 <= it.size <= max_ticks + 1
 

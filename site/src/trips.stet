@@ -3,12 +3,12 @@ import icons { Icon }
 import ./chart { CancelMarks, Chart, ElevatorLine, Legend, MusicLine }
 import ./journey
 import ./library
+import ./name_field { NameField }
 import ./player
 import ./ride
 import ./studio
 import ./trip { Outcome, Trip }
 import ./trip_sound
-import ./unsaved { NameField }
 
 pub view Trips() {
   <div class="trips">
@@ -36,7 +36,7 @@ view TripCard(saved: Trip) {
     <header>
       <NameField
         aria-label="Name of {saved.name}"
-        maxlength="40"
+        maxlength={trip.max_name_length}
         name={saved.name}
         on.rename={library.rename(saved.id, value)}
       />

@@ -1,5 +1,4 @@
 // Works out the longest that the music can keep the elevator waiting.
-import ./phrase { Beat }
 import ./place { Place }
 import ./planner { next_place, wait_for }
 import ./ride { Ride }
